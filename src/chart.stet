@@ -1,0 +1,62 @@
+// A knitted chart, and the rule by which it unravels.
+
+// Stitches are numbered in reading order, from 0 at the top left.
+pub type Stitch = Size
+
+// A column is named by a letter.
+pub type Width = Int where 1 <= it <= 26
+
+// `holders` lists, for each stitch, the stitches that hold it. They all come before it, so a run
+// only travels down. A stitch with no holders hangs from the needle.
+pub data Chart { width: Width, holders: List<List<Stitch>> }
+  where every at in 0..holders.size {
+    every holder in holders[at] { holder < at }
+  }
+
+// What the player has done to a chart.
+pub data Marks { pins: List<Stitch> = [], snags: List<Stitch> = [] }
+
+// Everything that holds this stitch has let go. The needle never does.
+pub spec fn has_lost_its_hold(chart: Chart, open: [Bool], at: Int) -> Bool {
+  0 <= at < chart.holders.size
+    and chart.holders[at].size > 0
+    and every holder in chart.holders[at] { holder < open.size and open[holder] }
+}
+
+// The rule of the game, which `open` has to meet at every stitch.
+pub spec fn obeys_the_rule(chart: Chart, marks: Marks, open: [Bool]) -> Bool {
+  open.size == chart.holders.size and every at in 0..open.size {
+    open[at]
+      == (not marks.pins.has(at) and (marks.snags.has(at) or has_lost_its_hold(chart, open, at)))
+  }
+}
+
+// Whether all of a stitch's holders are open. `open` only has to cover the stitches before it.
+pub fn Chart.is_let_go(self, open: [Bool], at: Stitch) -> Bool {
+  require at < @holders.size, at <= open.size
+  claim result == has_lost_its_hold(self, open, at)
+
+  not @holders[at].is_empty() and @holders[at].all(holder => open[holder])
+}
+
+// Returns, for each stitch, whether it's open once every run has finished.
+pub fn Chart.unravel(self, marks: Marks) -> List<Bool> {
+  claim obeys_the_rule(self, marks, result)
+
+  // A pin always holds, and a sweater never comes apart by itself or above its highest snag.
+  claim every at in 0..result.size {
+    if marks.pins.has(at) { not result[at] }
+  }
+
+  claim every at in 0..result.size {
+    if marks.snags.all(snag => snag > at) { not result[at] }
+  }
+
+  var open = List<Bool>()
+  for at in 0..@holders.size {
+    is_loose = marks.snags.has(at) or @is_let_go(open, at)
+    open.push(is_loose and not marks.pins.has(at))
+  }
+
+  open
+}

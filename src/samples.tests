@@ -1,0 +1,50 @@
+// Small charts that the tests share.
+import ./chart { Chart, Stitch }
+
+//      a   b   c       The stitches' numbers
+//  1   .   .   .        0   1   2
+//      | \ |   |
+//  2   .   .   .        3   4   5
+//      |     X
+//  3   .   .   .        6   7   8
+//      |   |   |
+//  4   .   .   .        9  10  11
+pub fn swatch() -> Chart {
+  Chart { width: 3, holders: [[], [], [], [0], [0, 1], [2], [3], [5], [4], [6], [7], [8]] }
+}
+
+// Which of the three stitches above it hold a stitch.
+pub data Hold { left: Bool, above: Bool, right: Bool }
+
+// A stitch of a generated chart, which is three wide and four tall.
+pub type Holds = [Hold; 12]
+
+pub fn chart_of(holds: Holds) -> Chart {
+  var holders = List<List<Stitch>>()
+  for at, hold in holds {
+    var above = List<Stitch>()
+    if at >= 3 {
+      if hold.left and at % 3 > 0 { above.push(at - 4) }
+      if hold.above { above.push(at - 3) }
+      if hold.right and at % 3 < 2 { above.push(at - 2) }
+    }
+
+    holders.push(above)
+  }
+
+  Chart { width: 3, holders }
+}
+
+// A stitch of one of these charts.
+pub type Spot = Int where 0 <= it < 12
+
+pub fn stitches(spots: [Spot]) -> List<Stitch> { spots.map(spot => Stitch(spot)) }
+
+pub fn holes(open: [Bool]) -> List<Int> {
+  var found = List<Int>()
+  for at, is_open in open {
+    if is_open { found.push(at) }
+  }
+
+  found
+}
