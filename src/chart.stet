@@ -60,3 +60,19 @@ pub fn Chart.unravel(self, marks: Marks) -> List<Bool> {
 
   open
 }
+
+// The rule leaves no choice: it can be met in only one way.
+pub proof fn only_one_outcome(chart: Chart, marks: Marks, one: [Bool], other: [Bool]) {
+  require obeys_the_rule(chart, marks, one), obeys_the_rule(chart, marks, other)
+  claim one == other
+
+  agree_before(chart, marks, one, other, one.size)
+}
+
+proof fn agree_before(chart: Chart, marks: Marks, one: [Bool], other: [Bool], end: Int) {
+  require obeys_the_rule(chart, marks, one), obeys_the_rule(chart, marks, other)
+  require 0 <= end <= one.size
+  claim every at in 0..end { one[at] == other[at] }
+
+  if end > 0 { agree_before(chart, marks, one, other, end - 1) }
+}

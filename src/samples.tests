@@ -48,3 +48,5 @@ pub fn holes(open: [Bool]) -> List<Int> {
 
   found
 }
+
+pub fn target_with(spots: [Spot]) -> List<Bool> { List.filled_by(12, at => spots.has(at)) }

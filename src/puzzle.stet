@@ -1,0 +1,54 @@
+// A chart with a target, and the pins and snags that make it.
+import ./chart { Chart, Marks, Stitch, has_lost_its_hold, obeys_the_rule, only_one_outcome }
+
+// `target` says, for each stitch, whether it should end up open. The player is allowed as many pins
+// and snags as `solution` has.
+pub type Puzzle {
+  pub readonly chart: Chart,
+  pub readonly target: List<Bool>,
+  pub readonly solution: Marks,
+}
+  claim obeys_the_rule(@chart, @solution, @target)
+  // The solution has nothing to spare.
+  claim every at in @solution.pins { needs_a_pin(@chart, @target, at) }
+  claim every at in @solution.snags { needs_a_snag(@chart, @target, at) }
+
+spec fn needs_a_pin(chart: Chart, target: [Bool], at: Int) -> Bool {
+  0 <= at < target.size and not target[at] and has_lost_its_hold(chart, target, at)
+}
+
+spec fn needs_a_snag(chart: Chart, target: [Bool], at: Int) -> Bool {
+  0 <= at < target.size and target[at] and not has_lost_its_hold(chart, target, at)
+}
+
+// Any target can be made on any chart, and it takes no search: snag each hole that the holes above
+// it wouldn't open, and pin each stitch that they would open by mistake.
+pub fn Puzzle.new(take chart: Chart, take target: List<Bool>) -> Puzzle {
+  require target.size == chart.holders.size
+  claim result.chart == old chart and result.target == old target
+
+  var pins = List<Stitch>(), snags = List<Stitch>()
+  for at, is_hole in target {
+    is_let_go = chart.is_let_go(target, at)
+    if is_hole and not is_let_go { snags.push(at) }
+    if is_let_go and not is_hole { pins.push(at) }
+  }
+
+  Puzzle { chart, target, solution: Marks { pins, snags } }
+}
+
+pub fn Puzzle.pins_allowed(self) -> Size { @solution.pins.size }
+pub fn Puzzle.snags_allowed(self) -> Size { @solution.snags.size }
+
+pub proof fn the_solution_makes_the_target(puzzle: Puzzle) {
+  claim puzzle.chart.unravel(puzzle.solution) == puzzle.target
+
+  open = puzzle.chart.unravel(puzzle.solution)
+  only_one_outcome(puzzle.chart, puzzle.solution, open, puzzle.target)
+}
+
+pub proof fn no_other_way_makes_the_target(puzzle: Puzzle, marks: Marks) {
+  require puzzle.chart.unravel(marks) == puzzle.target
+  claim every at in puzzle.solution.pins { marks.pins.has(at) }
+  claim every at in puzzle.solution.snags { marks.snags.has(at) }
+}
