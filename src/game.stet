@@ -1,0 +1,114 @@
+// A puzzle as it's being played.
+import ./chart { Marks, Stitch, obeys_the_rule, only_one_outcome }
+import ./puzzle { Puzzle, the_solution_makes_the_target }
+
+// The holes aren't stored. They're worked out from the marks, so the order of the moves can't
+// change them, and pulling out a pin lets its run go on.
+pub type Game { pub readonly puzzle: Puzzle, pub readonly marks: Marks, past: List<Marks> }
+  claim is_within_allowance(@puzzle, @marks)
+  claim every marks in @past { is_within_allowance(@puzzle, marks) }
+  claim every method { @puzzle == old @puzzle }
+
+spec fn is_within_allowance(puzzle: Puzzle, marks: Marks) -> Bool {
+  marks.pins.size <= puzzle.solution.pins.size and marks.snags.size <= puzzle.solution.snags.size
+}
+
+// A move names each of its stitches once.
+pub type Move = pin(List<Stitch>) | unpin(List<Stitch>) | snag(List<Stitch>) | reset
+
+pub type Refusal =
+  | already_open(Stitch)
+  | pinned(Stitch)
+  | not_pinned(Stitch)
+  | too_few_pins
+  | too_few_snags
+  | nothing_to_reset
+  | nothing_to_undo
+
+pub fn Game.new(take puzzle: Puzzle) -> Game { Game { puzzle, marks: Marks {}, past: [] } }
+
+pub fn Game.open(self) -> List<Bool> {
+  claim obeys_the_rule(@puzzle.chart, @marks, result)
+
+  @puzzle.chart.unravel(@marks)
+}
+
+pub fn Game.pins_left(self) -> Int { @puzzle.pins_allowed() - @marks.pins.size }
+pub fn Game.snags_left(self) -> Int { @puzzle.snags_allowed() - @marks.snags.size }
+
+pub fn Game.is_won(self) -> Bool {
+  claim result == every at in 0..@puzzle.target.size { @open()[at] == @puzzle.target[at] }
+
+  @open() == @puzzle.target
+}
+
+// Only a whole stitch with no pin in it can be pinned or snagged.
+fn Game.check_untouched(self, stitches: [Stitch]) {
+  open = @open()
+  for at in stitches {
+    if open[at] { fail Refusal.already_open(at) }
+    if @marks.pins.has(at) { fail Refusal.pinned(at) }
+  }
+}
+
+fn Game.marks_after(self, move: Move) -> Marks {
+  match move {
+    :pin(stitches) => {
+      @check_untouched(stitches)
+      if stitches.size > @pins_left() { fail Refusal.too_few_pins }
+      Marks { ..@marks, pins: @marks.pins + stitches }
+    }
+    :snag(stitches) => {
+      @check_untouched(stitches)
+      if stitches.size > @snags_left() { fail Refusal.too_few_snags }
+      Marks { ..@marks, snags: @marks.snags + stitches }
+    }
+    :unpin(stitches) => {
+      for at in stitches {
+        if not @marks.pins.has(at) { fail Refusal.not_pinned(at) }
+      }
+
+      Marks { ..@marks, pins: @marks.pins.filter(at => not stitches.has(at)) }
+    }
+    :reset => {
+      if @marks == Marks {} { fail Refusal.nothing_to_reset }
+      Marks {}
+    }
+  }
+}
+
+// Makes the whole move, or none of it.
+pub fn Game.play(edit self, move: Move) {
+  claim if fails { self == old self } else { @past == old @past + [old @marks] }
+
+  marks = @marks_after(move)
+  @past.push(replace(edit @marks, marks))
+}
+
+pub fn Game.undo(edit self) {
+  claim fails == (old @past).is_empty()
+  claim if fails { self == old self } else { old @past == @past + [@marks] }
+
+  @marks = @past.pop() else fail Refusal.nothing_to_undo
+}
+
+// A player who places the solution's pins and then makes its snags is never refused, and wins.
+pub fn every_puzzle_can_be_won(puzzle: Puzzle) -> Bool {
+  claim succeeds and result
+
+  var game = Game(puzzle)
+  game.play(:pin(puzzle.solution.pins))
+  game.play(:snag(puzzle.solution.snags))
+  proof the_solution_makes_the_target(puzzle)
+  game.is_won()
+}
+
+// Any move can be undone, and the game is then just as it was, with all of its earlier undos.
+pub fn undo_is_free(before: Game, move: Move) -> Bool {
+  claim succeeds and result
+
+  var game = copy before
+  game.play(move) catch _ { return game == before }
+  game.undo()
+  game == before
+}
