@@ -9,9 +9,19 @@ pub type Width = Int where 1 <= it <= 26
 // `holders` lists, for each stitch, the stitches that hold it. They all come before it, so a run
 // only travels down. A stitch with no holders hangs from the needle.
 pub data Chart { width: Width, holders: List<List<Stitch>> }
-  where every at in 0..holders.size {
-    every holder in holders[at] { holder < at }
-  }
+  where holders.size % width == 0,
+    every at in 0..holders.size {
+      every holder in holders[at] { holder < at }
+    }
+
+pub fn Chart.rows(self) -> Size { @holders.size / @width }
+
+pub fn column_letter(column: Int) -> Char { Char(u8('a' + column)) }
+
+// A stitch is named by its column and its row, as in c4. The top left one is a1.
+pub fn Chart.name(self, at: Stitch) -> Text { "{column_letter(at % @width)}{at / @width + 1}" }
+
+pub fn Chart.names(self, stitches: [Stitch]) -> Text { stitches.map(at => @name(at)).join(" ") }
 
 // What the player has done to a chart.
 pub data Marks { pins: List<Stitch> = [], snags: List<Stitch> = [] }

@@ -36,3 +36,7 @@ test "matches a slow model" (holds: Holds, pins: List<Spot>, snags: List<Spot>) 
   marks = Marks { pins: stitches(pins), snags: stitches(snags) }
   expect holes(chart.unravel(marks)) == loose.sorted()
 }
+
+test "a stitch is named by its column and its row" {
+  expect swatch().names([0, 2, 3, 11]) == "a1 c1 a2 c4"
+}
