@@ -1,0 +1,165 @@
+// Knits a random chart on which a lace takes a given number of pins and snags.
+//
+// It first picks the stitches that will need them. That settles, for every stitch, whether it must
+// hang from holes alone, and each row's threads can then be laid without looking at any other's.
+import random
+import ./chart { Chart, Stitch, Width }
+import ./puzzle { Puzzle }
+
+// `holes` has an item for each stitch.
+pub data Lace { width: Width, holes: List<Bool> } where holes.size % width == 0
+
+pub data Design { lace: Lace, pins: Size, snags: Size }
+
+const max_attempts = 10_000
+
+// Returns none if it finds no chart that suits the design. The same seed gives the same chart.
+pub fn knit(design: Design, seed: Int) -> Puzzle? {
+  claim if result is some(puzzle) {
+    puzzle.target == design.lace.holes
+      and puzzle.pins_allowed() == design.pins
+      and puzzle.snags_allowed() == design.snags
+  }
+
+  var rng = random.new(seed)
+  for _ in 0..max_attempts {
+    chart = propose_chart(design, edit rng) else continue
+    puzzle = Puzzle(chart, design.lace.holes)
+    is_as_designed = puzzle.pins_allowed() == design.pins and puzzle.snags_allowed() == design.snags
+    if is_as_designed and has_a_crossing(puzzle.chart) and has_a_merge(puzzle.chart) {
+      return puzzle
+    }
+  }
+
+  none
+}
+
+fn has_a_crossing(chart: Chart) -> Bool {
+  for at in chart.width..chart.holders.size - 1 {
+    above = at - chart.width
+    if chart.holders[at].has(above + 1) and chart.holders[at + 1].has(above) { return true }
+  }
+
+  false
+}
+
+// The rows are all as wide, and no thread ends, so a row with a merge has a split too.
+fn has_a_merge(chart: Chart) -> Bool { chart.holders.any(holders => holders.size > 1) }
+
+fn propose_chart(design: Design, edit rng: random.Rng) -> Chart? {
+  lace = design.lace
+  var is_let_go = copy lace.holes
+  for at in try pick_places(lace, true, design.snags, edit rng) { is_let_go[at] = false }
+  for at in try pick_places(lace, false, design.pins, edit rng) { is_let_go[at] = true }
+
+  var holders = List.filled(lace.width, List<Stitch>())
+  for first in lace.width..lace.holes.size by lace.width {
+    holders.append(try lay_row(lace, is_let_go, first, edit rng))
+  }
+
+  Chart { width: lace.width, holders }
+}
+
+// Picks `count` holes to snag, or whole stitches to pin. A stitch that's unlike all that could hold
+// it has to be picked, and one that's like them all can't be.
+fn pick_places(lace: Lace, among_holes: Bool, count: Size, edit rng: random.Rng) -> List<Stitch>? {
+  var forced = List<Stitch>(), optional = List<Stitch>()
+  for at, is_hole in lace.holes {
+    if is_hole != among_holes { continue }
+    above = holes_above(lace, at)
+    if not above.has(is_hole) {
+      forced.push(at)
+    } else if above.has(not is_hole) {
+      optional.push(at)
+    }
+  }
+
+  if count < forced.size { return none }
+  forced + rng.sample(optional, count - forced.size)
+}
+
+// Whether each of the stitches that could hold this one is a hole. The needle isn't.
+fn holes_above(lace: Lace, at: Stitch) -> List<Bool> {
+  if at < lace.width { return [false] }
+  column = at % lace.width
+  first = at - column - lace.width
+  copy lace.holes[first + max(column - 1, 0)..first + min(column + 2, lace.width)]
+}
+
+// The threads between two neighboring columns. One that leans right runs from the left column down
+// to the right one. Each is given a random cost of at least `least_cost`, and a row takes the
+// cheapest threads that suit it, so a few that it doesn't need are knitted in as decoys.
+table Slant | leans_right: Bool | leans_left: Bool | least_cost: Int {
+  gap       | false             | false            | 0
+  right     | true              | false            | -2
+  left      | false             | true             | -2
+  crossing  | true              | true             | -4
+}
+
+const cost_spread = 20
+const cost_of_a_bend = 2  // A column with no upright thread is harder to follow.
+
+// The threads that meet one column.
+data Join { before: Slant, is_upright: Bool, after: Slant }
+
+// The stitch above holds something, and no crossing is crowded by an upright thread.
+fn Join.is_tidy(self) -> Bool {
+  if @is_upright { return @before != :crossing and @after != :crossing }
+  @before.leans_left or @after.leans_right
+}
+
+fn Join.holders(self, above: Stitch) -> List<Stitch> {
+  var holders = List<Stitch>()
+  if @before.leans_right { holders.push(above - 1) }
+  if @is_upright { holders.push(above) }
+  if @after.leans_left { holders.push(above + 1) }
+  holders
+}
+
+// The left part of a row, which ends with the threads `last`.
+data Draft { holders: List<List<Stitch>>, last: Slant, cost: Int }
+
+// Returns the holders of the row that starts at `first`. It works from left to right, and keeps
+// the cheapest draft that ends with each kind of slant.
+fn lay_row(
+  lace: Lace,
+  is_let_go: [Bool],
+  first: Stitch,
+  edit rng: random.Rng,
+) -> List<List<Stitch>>? {
+  var drafts: List<Draft> = [Draft { holders: [], last: :gap, cost: 0 }]
+  for at in first..first + lace.width {
+    var longer = List<Draft>()
+    for slant in Slant.all {
+      if slant != :gap and at + 1 == first + lace.width { continue }
+      cost = if slant == :gap { 0 } else { slant.least_cost + rng.below(cost_spread) }
+      choices = drafts.flat_map(draft => draft.extensions(lace, at, is_let_go[at], slant))
+      if choices.min_by(draft => draft.cost) is some(best) {
+        longer.push(Draft { ..best, cost: best.cost + cost })
+      }
+    }
+
+    drafts = longer
+  }
+
+  // At the edge there's only a gap, so at most one draft is left.
+  (try drafts.first()).holders
+}
+
+// Every way to add the stitch `at`, with `slant` on its right.
+fn Draft.extensions(self, lace: Lace, at: Stitch, is_let_go: Bool, slant: Slant) -> List<Draft> {
+  var drafts = List<Draft>()
+  for is_upright in [true, false] {
+    join = Join { before: @last, is_upright, after: slant }
+    holders = join.holders(at - lace.width)
+    if not join.is_tidy() or holders.is_empty() { continue }
+    if holders.all(holder => lace.holes[holder]) != is_let_go { continue }
+
+    var row = copy @holders
+    row.push(holders)
+    cost = if is_upright { @cost } else { @cost + cost_of_a_bend }
+    drafts.push(Draft { holders: row, last: slant, cost })
+  }
+
+  drafts
+}
