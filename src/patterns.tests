@@ -1,0 +1,23 @@
+import ./game { every_puzzle_can_be_won }
+
+test "a drawing has even rows, and is the same in a mirror" {
+  rows = each(Pattern.all).drawing().lines()
+  for row in rows {
+    expect row.size == rows[0].size and row.bytes.reversed() == row.bytes
+    expect row.words().all(symbol => symbol == "O" or symbol == ".")
+  }
+}
+
+test "a drawing becomes the target" {
+  target = Pattern.raindrop.puzzle(1).target
+  expect target.size == 30
+  expect [2, 7, 11, 12, 13, 16, 17, 18, 22].all(at => target[at])
+    and target.count(hole => hole) == 9
+}
+
+test "every pattern can be knitted and won" {
+  pattern = each(Pattern.all)
+  puzzle = pattern.puzzle(each(0..10))
+  expect puzzle.pins_allowed() == pattern.pins and puzzle.snags_allowed() == pattern.snags
+  expect every_puzzle_can_be_won(puzzle)
+}
