@@ -1,0 +1,63 @@
+// Reads a line that the player typed.
+import printf
+import ./chart { Chart, Stitch, column_letter }
+import ./game { Move }
+
+pub type Command = move(Move) | undo | show | help | quit
+
+// The line isn't a command. The message tells the player why.
+pub data Mistake { message: Text }
+
+pub fn parse(line: Str, chart: Chart) -> Command {
+  words = line.lower_ascii().replace(",", " ").words().map(word => "{word}")
+  verb = words.first() else return :show
+  rest = words[1..]
+  match verb[..] {
+    "pin" | "p" => :move(:pin(parse_stitches("pin", rest, chart)))
+    "unpin" => :move(:unpin(parse_stitches("unpin", rest, chart)))
+    "snag" | "s" => :move(:snag(parse_stitches("snag", rest, chart)))
+    "reset" => alone(:move(:reset), verb, rest)
+    "undo" | "u" => alone(:undo, verb, rest)
+    "show" => alone(:show, verb, rest)
+    "help" | "?" => alone(:help, verb, rest)
+    "quit" | "q" => alone(:quit, verb, rest)
+    else => fail Mistake { message: "I don't know {quoted(verb)}. Type help for the commands." }
+  }
+}
+
+fn alone(command: Command, verb: Str, rest: [Text]) -> Command {
+  if not rest.is_empty() { fail Mistake { message: "Type {verb} by itself." } }
+  command
+}
+
+// A stitch that's named twice counts once.
+fn parse_stitches(verb: Str, names: [Text], chart: Chart) -> List<Stitch> {
+  if names.is_empty() {
+    fail Mistake { message: "Say which stitches, as in: {verb} c2" }
+  }
+
+  var stitches = List<Stitch>()
+  for name in names {
+    at = parse_stitch(name, chart) else fail Mistake {
+      message: "There's no stitch {quoted(name)}. They run from a1 to {last_name(chart)}.",
+    }
+
+    stitches.push_unique(at)
+  }
+
+  stitches
+}
+
+fn parse_stitch(name: Str, chart: Chart) -> Stitch? {
+  claim if result is some(at) { at < chart.holders.size }
+
+  column = Int(try name.get(0)) - 'a'
+  if not (0 <= column < chart.width) { return none }
+  row = try name[1..].parse_digits(10)
+  if not (1 <= row <= chart.rows()) { return none }
+  (Int(row) - 1) * chart.width + column
+}
+
+fn last_name(chart: Chart) -> Text { "{column_letter(chart.width - 1)}{chart.rows()}" }
+
+fn quoted(word: Str) -> Text { "\"{printf.replace_control_chars(word)}\"" }

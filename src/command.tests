@@ -1,0 +1,36 @@
+import ./samples { swatch }
+
+fn complaint(line: Str) -> Text {
+  _ = parse(line, swatch()) catch mistake { return mistake.message }
+  "none"
+}
+
+test "case, commas, spaces and repeats don't matter" {
+  expect parse("  PIN a1,C4 \t a1 ", swatch()) == :move(:pin([0, 11]))
+  expect parse("s b2", swatch()) == :move(:snag([4]))
+  expect parse("unpin b2", swatch()) == :move(:unpin([4]))
+  expect parse("U", swatch()) == :undo
+  expect parse("", swatch()) == :show
+}
+
+test "every stitch can be typed by the name that's printed" {
+  at = each(0..12)
+  expect parse("snag {swatch().name(at)}", swatch()) == :move(:snag([at]))
+}
+
+test "a stitch has to be on the chart" {
+  name = each("d1", "a0", "a5", "a", "1", "1a", "a-1", "a+1", "é1", "aé", "a99999999999999999999")
+  expect complaint("pin a1 {name}") == "There's no stitch \"{name}\". They run from a1 to c4."
+}
+
+test "other mistakes are explained" {
+  expect complaint("snag") == "Say which stitches, as in: snag c2"
+  expect complaint("undo 3") == "Type undo by itself."
+  expect complaint("purl a1") == "I don't know \"purl\". Type help for the commands."
+  expect not complaint("\u{1b}[2J").has(0x1b)
+}
+
+test "no line crashes the reader" (verb: Text, name: Text) {
+  _ = complaint(verb)
+  _ = complaint("pin {name}")
+}
