@@ -8,6 +8,8 @@ pub table Look | symbol: Str {
   hole         | "O"
   snagged      | "@"
   pinned       | "P"
+  missing      | "-"
+  extra        | "+"
 }
 
 pub fn lace_looks(open: [Bool]) -> List<Look> {
@@ -20,6 +22,14 @@ pub fn game_looks(game: Game) -> List<Look> {
   for at in game.marks.snags { looks[at] = :snagged }
   for at in game.marks.pins { looks[at] = :pinned }
   looks
+}
+
+// How a stitch compares with the target.
+pub table compared(is_open: Bool, is_wanted: Bool) -> Look {
+  true  | true  => :hole
+  true  | false => :extra
+  false | true  => :missing
+  false | false => :whole
 }
 
 const margin = "    "  // This is as wide as a row's number.

@@ -1,0 +1,66 @@
+import ./puzzle { Puzzle }
+import ./samples { Holds, Spot, chart_of, holes, stitches, swatch, target_with }
+
+fn sample_game() -> Game { Game(Puzzle(swatch(), target_with([0, 1, 3, 4, 8, 11]))) }
+
+test "a run is told row by row, to where it stops" {
+  var game = sample_game()
+  game.play(:pin([6]))
+  before = game.open()
+  game.play(:snag([0]))
+  expect run(game, before) == [
+    "    The run",
+    "    a b c",
+    " 1  @ . .   a1 is snagged",
+    " 2  O . .   a2 lets go, b2 hangs on",
+    " 3  P . .   a3 is pinned",
+  ]
+}
+
+test "a second run tells only what's new" {
+  var game = sample_game()
+  game.play(:snag([0]))
+  before = game.open()
+  game.play(:snag([4]))
+  expect run(game, before)[2..]
+    == [" 2  O @ .   b2 is snagged", " 3  O . O   c3 lets go", " 4  O . O   c4 lets go"]
+  expect run(game, game.open()).is_empty()
+}
+
+test "the comparison marks each hole that's missing or extra" {
+  var game = sample_game()
+  game.play(:snag([0]))
+  expect comparison(game) == [
+    "    Yours      Target      Compared",
+    "    a b c      a b c       a b c",
+    " 1  O . .   1  O O .    1  O - .",
+    " 2  O . .   2  O O .    2  O - .",
+    " 3  O . .   3  . . O    3  + . -",
+    " 4  O . .   4  . . O    4  + . -",
+    "",
+    "Holes: 2 right (O), 4 missing (-), 2 extra (+).",
+  ]
+}
+
+test "a run names the stitches that came loose, and no others" (
+  holds: Holds,
+  target: [Bool; 12],
+  steps: List<(Bool, Spot)>,
+) {
+  chart = chart_of(holds)
+  var game = Game(Puzzle(chart, copy target[..]))
+  for (is_pin, spot) in steps {
+    before = game.open()
+    game.play(if is_pin { :pin(stitches([spot])) } else { :snag(stitches([spot])) }) catch _ {
+      continue
+    }
+
+    clauses = run(game, before).join(",").split(',').map(clause => "{clause}")
+    loose =
+      clauses.filter(clause => clause.ends_with("snagged") or clause.ends_with("go")).join(" ")
+    after = game.open()
+    for at in 0..12 {
+      expect loose.contains(chart.name(at)) == (after[at] and not before[at])
+    }
+  }
+}
