@@ -1,3 +1,35 @@
-// Lace from One Snag: a puzzle about unraveling a sweater into lace.
+// lace [PATTERN] [--seed N]
+//
+// Reads the player's commands a line at a time, and prints the replies.
+import cli
+import io
+import ./patterns { Pattern }
+import ./session { Session, welcome }
 
-fn main() { Console.print("Lace from One Snag") }
+// Pin and snag a sweater so that it unravels into lace.
+data Options {
+  pattern: Pattern = :raindrop,  // the lace to start with
+  seed: Int?,                    // knit the same charts again
+}
+
+Options is cli.Cli { pattern as "PATTERN" }
+
+const fresh_seeds = 100_000  // A seed that we pick is short enough to type.
+
+fn print_reply(reply: Str) { Console.print("\n{reply}\n") }
+
+fn play(edit session: Session) {
+  Console.print(welcome)
+  print_reply(session.board())
+  var input = io.stdin()
+  while not session.is_over and input.read_line() is some(line) {
+    print_reply(session.respond(line.utf8_lossy()))
+  }
+}
+
+fn main() -> u8 {
+  options = cli.read<Options>("lace") catch e { return cli.report(e) }
+  var session = Session(options.pattern, options.seed else Random.below(fresh_seeds))
+  play(edit session) catch e { return io.report(2, "lace: {e}") }
+  0
+}

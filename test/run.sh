@@ -1,6 +1,7 @@
 #!/bin/sh
-# Tries the built program, $PROGRAM. It runs in an empty folder.
+# Plays the built program, $PROGRAM. It runs in an empty folder.
 set -e
 
-"$PROGRAM" < /dev/null > out
-grep -q 'Lace from One Snag' out
+printf 'snag c1\nundo\npin e5\nsnag c1\nquit\n' | "$PROGRAM" --seed 1 > out
+grep -qF '9 right (O), 0 missing (-), 2 extra (+)' out
+grep -qF "That's the raindrop" out

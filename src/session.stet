@@ -1,0 +1,112 @@
+// The conversation with the player: a line comes in, and lines go out.
+import ./chart { Chart }
+import ./command { Command, parse }
+import ./game { Game, Move, Refusal }
+import ./patterns { Pattern }
+import ./picture { compact, game_looks, lace_looks, side_by_side, titled, with_threads }
+import ./report
+
+pub const welcome = """
+  LACE FROM ONE SNAG
+
+  Snag a stitch, and a run travels down the threads: a stitch lets go once
+  everything holding it has. A pinned stitch never does. Place your pins, then
+  snag, so that the holes (O) match the target exactly.
+
+  Type one command on each line, such as "pin b4", "snag c1", "undo" or "help".
+  """
+
+const help = """
+  Each stitch (.) is held by the threads that come down to it from the row above:
+
+    .          .          .   .       .   .
+    |          | \\        | /           X
+    .          .   .      .           .   .
+    plain      split      merge       cross
+
+  A run takes both sides of a split, and changes sides at a cross. It passes a
+  merge only if all of the stitches above have let go. The top row is on the
+  needle, so only a snag can drop it. You can snag a stitch in any row.
+  A hole is O, a snagged stitch is @, and a pin is P.
+
+    pin c4 e2    (p)  pin one or more stitches, before a run gets there
+    snag c1      (s)  snag one or more stitches, and watch the run
+    unpin c4          take a pin back, which lets go any run that it held
+    undo         (u)  take back your last move, for free
+    reset             take back all of your pins and snags
+    show              show the chart and the target, as an empty line does
+    quit         (q)  stop
+  """
+
+pub type Session { pattern: Pattern, seed: Int, game: Game, pub readonly is_over: Bool = false }
+
+pub fn Session.new(pattern: Pattern, seed: Int) -> Session {
+  Session { pattern, seed, game: Game(pattern.puzzle(seed)) }
+}
+
+// The chart and the target, and what the player has left.
+pub fn Session.board(self) -> Text {
+  chart = @game.puzzle.chart
+  sweater = titled("Chart", with_threads(chart, game_looks(@game)))
+  target = titled("Target", compact(chart, lace_looks(@game.puzzle.target)))
+  paragraphs([
+    "Pattern {@pattern.number()} of {Pattern.all.size}: {@pattern.name} (seed {@seed})",
+    side_by_side(sweater, target).join("\n"),
+    @status(),
+  ])
+}
+
+fn Session.status(self) -> Text {
+  if @game.is_won() { return "That's the {@pattern.name}, stitch for stitch!" }
+  puzzle = @game.puzzle
+  pins = "Pins left: {@game.pins_left()} of {puzzle.pins_allowed()}."
+  snags = "Snags left: {@game.snags_left()} of {puzzle.snags_allowed()}."
+  if @game.marks.snags.is_empty() { "{pins} {snags}" } else { "{pins} {snags} Undo is free." }
+}
+
+// Returns the reply, which is one or more lines with no line break at the end.
+pub fn Session.respond(edit self, line: Str) -> Text {
+  command = parse(line, @game.puzzle.chart) catch mistake { return mistake.message }
+  @obey(command) catch refusal { @explain(refusal) }
+}
+
+fn Session.obey(edit self, command: Command) -> Text {
+  match command {
+    :move(move) => @play(move)
+    :undo => {
+      @game.undo()
+      @board()
+    }
+    :show => @board()
+    :help => help
+    :quit => {
+      @is_over = true
+      "Cast off. Goodbye!"
+    }
+  }
+}
+
+fn Session.play(edit self, move: Move) -> Text {
+  before = @game.open()
+  @game.play(move)
+  run = report.run(@game, before)
+  if run.is_empty() { return @board() }
+  paragraphs([run.join("\n"), report.comparison(@game).join("\n"), @status()])
+}
+
+fn Session.explain(self, refusal: Refusal) -> Text {
+  chart = @game.puzzle.chart
+  match refusal {
+    :already_open(at) => "{chart.name(at)} is already a hole. Undo to knit it back up."
+    :pinned(at) => "{chart.name(at)} has a pin in it."
+    :not_pinned(at) => "{chart.name(at)} has no pin in it."
+    :too_few_pins =>
+      "You have {@game.pins_left().with_noun("pin", "pins")} left. Unpin or undo to get one back."
+    :too_few_snags =>
+      "You have {@game.snags_left().with_noun("snag", "snags")} left. Undo to get one back."
+    :nothing_to_reset => "There are no pins or snags to take back."
+    :nothing_to_undo => "There's nothing to undo."
+  }
+}
+
+fn paragraphs(parts: [Text]) -> Text { parts.join("\n\n") }

@@ -1,0 +1,59 @@
+// With this seed, the raindrop is made by a pin at e5 and a snag at c1.
+fn raindrop() -> Session { Session(:raindrop, 1) }
+
+test "a snag prints the run, then the comparison, and offers an undo" {
+  var session = raindrop()
+  expect session.respond("snag c1") == """
+        The run
+        a b c d e
+     1  . . @ . .   c1 is snagged
+     2  . . O . .   c2 lets go
+     3  . O O O .   b3 c3 d3 let go
+     4  . O O O .   b4 c4 d4 let go
+     5  . . O . O   c5 e5 let go, b5 hangs on
+     6  . . . . O   e6 lets go, c6 hangs on
+
+        Yours          Target         Compared
+        a b c d e      a b c d e      a b c d e
+     1  . . O . .   1  . . O . .   1  . . O . .
+     2  . . O . .   2  . . O . .   2  . . O . .
+     3  . O O O .   3  . O O O .   3  . O O O .
+     4  . O O O .   4  . O O O .   4  . O O O .
+     5  . . O . O   5  . . O . .   5  . . O . +
+     6  . . . . O   6  . . . . .   6  . . . . +
+
+    Holes: 9 right (O), 0 missing (-), 2 extra (+).
+
+    Pins left: 1 of 1. Snags left: 0 of 1. Undo is free.
+    """
+  expect session.respond("undo") == raindrop().board()
+}
+
+test "a match wins, and pulling out the pin lets the run go on" {
+  var session = raindrop()
+  expect session.respond("pin e5").contains(" 5  .   .   .   .   P")
+  expect session.respond("snag c1").contains("That's the raindrop, stitch for stitch!")
+  reply = session.respond("unpin e5")
+  expect reply.contains("e6 lets go") and not reply.contains("stitch for stitch")
+  expect session.respond("reset") == raindrop().board()
+}
+
+test "a refused move is explained" {
+  var session = raindrop()
+  expect session.respond("undo") == "There's nothing to undo."
+  expect session.respond("reset") == "There are no pins or snags to take back."
+  expect session.respond("unpin a1") == "a1 has no pin in it."
+  expect session.respond("pin a1 a2") == "You have 1 pin left. Unpin or undo to get one back."
+  _ = session.respond("pin a1")
+  expect session.respond("snag a1") == "a1 has a pin in it."
+  _ = session.respond("snag c1")
+  expect session.respond("snag e1") == "You have 0 snags left. Undo to get one back."
+  expect session.respond("pin c2") == "c2 is already a hole. Undo to knit it back up."
+}
+
+test "every pattern is won by typing its solution" {
+  var session = Session(each(Pattern.all), each(0..3))
+  puzzle = session.game.puzzle
+  expect not session.respond("pin {puzzle.chart.names(puzzle.solution.pins)}").contains("That's")
+  expect session.respond("snag {puzzle.chart.names(puzzle.solution.snags)}").contains("That's")
+}
