@@ -3,7 +3,7 @@ import printf
 import ./chart { Chart, Stitch, column_letter }
 import ./game { Move }
 
-pub type Command = move(Move) | undo | show | help | quit
+pub type Command = move(Move) | undo | hint | show | help | quit
 
 // The line isn't a command. The message tells the player why.
 pub data Mistake { message: Text }
@@ -18,6 +18,7 @@ pub fn parse(line: Str, chart: Chart) -> Command {
     "snag" | "s" => :move(:snag(parse_stitches("snag", rest, chart)))
     "reset" => alone(:move(:reset), verb, rest)
     "undo" | "u" => alone(:undo, verb, rest)
+    "hint" => alone(:hint, verb, rest)
     "show" => alone(:show, verb, rest)
     "help" | "?" => alone(:help, verb, rest)
     "quit" | "q" => alone(:quit, verb, rest)

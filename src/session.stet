@@ -1,7 +1,7 @@
 // The conversation with the player: a line comes in, and lines go out.
-import ./chart { Chart }
 import ./command { Command, parse }
 import ./game { Game, Move, Refusal }
+import ./hint { hint_for }
 import ./patterns { Pattern }
 import ./picture { compact, game_looks, lace_looks, side_by_side, titled, with_threads }
 import ./report
@@ -34,6 +34,7 @@ const help = """
     unpin c4          take a pin back, which lets go any run that it held
     undo         (u)  take back your last move, for free
     reset             take back all of your pins and snags
+    hint              suggest a next step
     show              show the chart and the target, as an empty line does
     quit         (q)  stop
   """
@@ -77,6 +78,7 @@ fn Session.obey(edit self, command: Command) -> Text {
       @game.undo()
       @board()
     }
+    :hint => @advice()
     :show => @board()
     :help => help
     :quit => {
@@ -92,6 +94,17 @@ fn Session.play(edit self, move: Move) -> Text {
   run = report.run(@game, before)
   if run.is_empty() { return @board() }
   paragraphs([run.join("\n"), report.comparison(@game).join("\n"), @status()])
+}
+
+fn Session.advice(self) -> Text {
+  chart = @game.puzzle.chart
+  match hint_for(@game) {
+    :undo(at) => "Something has gone wrong at {chart.name(at)}. Try: undo"
+    :unpin(at) => "One of your pins is needed somewhere else. Try: unpin {chart.name(at)}"
+    :pin(at) => "Every stitch that holds {chart.name(at)} will be a hole. Try: pin {chart.name(at)}"
+    :snag(at) => "No run will open {chart.name(at)} for you. Try: snag {chart.name(at)}"
+    :already_won => "The lace is finished."
+  }
 }
 
 fn Session.explain(self, refusal: Refusal) -> Text {

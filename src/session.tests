@@ -57,3 +57,16 @@ test "every pattern is won by typing its solution" {
   expect not session.respond("pin {puzzle.chart.names(puzzle.solution.pins)}").contains("That's")
   expect session.respond("snag {puzzle.chart.names(puzzle.solution.snags)}").contains("That's")
 }
+
+test "each hint ends with a command to type" {
+  var session = raindrop(), typed = List<Text>()
+  _ = session.respond("pin a1")
+  _ = session.respond("snag c1")
+  while session.respond("hint").cut_text("Try: ") is (_, some(command)) {
+    _ = session.respond(command)
+    typed.push(command)
+  }
+
+  expect typed == ["undo", "unpin a1", "pin e5", "snag c1"]
+  expect session.respond("hint") == "The lace is finished."
+}
