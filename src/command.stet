@@ -2,8 +2,19 @@
 import printf
 import ./chart { Chart, Stitch, column_letter }
 import ./game { Move }
+import ./patterns { Pattern }
 
-pub type Command = move(Move) | undo | hint | show | help | quit
+pub type Command =
+  | move(Move)
+  | undo
+  | hint
+  | show
+  | list_patterns
+  | choose(Pattern)
+  | next_pattern
+  | reknit
+  | help
+  | quit
 
 // The line isn't a command. The message tells the player why.
 pub data Mistake { message: Text }
@@ -20,6 +31,10 @@ pub fn parse(line: Str, chart: Chart) -> Command {
     "undo" | "u" => alone(:undo, verb, rest)
     "hint" => alone(:hint, verb, rest)
     "show" => alone(:show, verb, rest)
+    "patterns" => alone(:list_patterns, verb, rest)
+    "play" => :choose(parse_pattern(rest.join(" ")))
+    "next" => alone(:next_pattern, verb, rest)
+    "reknit" => alone(:reknit, verb, rest)
     "help" | "?" => alone(:help, verb, rest)
     "quit" | "q" => alone(:quit, verb, rest)
     else => fail Mistake { message: "I don't know {quoted(verb)}. Type help for the commands." }
@@ -29,6 +44,14 @@ pub fn parse(line: Str, chart: Chart) -> Command {
 fn alone(command: Command, verb: Str, rest: [Text]) -> Command {
   if not rest.is_empty() { fail Mistake { message: "Type {verb} by itself." } }
   command
+}
+
+fn parse_pattern(choice: Str) -> Pattern {
+  for pattern in Pattern.all {
+    if choice == pattern.name or choice.to_int() == pattern.number() { return pattern }
+  }
+
+  fail Mistake { message: "Give a pattern's name or number. Type patterns for the list." }
 }
 
 // A stitch that's named twice counts once.

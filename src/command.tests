@@ -23,6 +23,13 @@ test "a stitch has to be on the chart" {
   expect complaint("pin a1 {name}") == "There's no stitch \"{name}\". They run from a1 to c4."
 }
 
+test "a pattern is chosen by its name or its number" {
+  expect parse("play Heart", swatch()) == :choose(:heart)
+  expect parse("play 1", swatch()) == :choose(:raindrop)
+  expect complaint(each("play", "play 0", "play 10", "play owl fir"))
+    .starts_with("Give a pattern's")
+}
+
 test "other mistakes are explained" {
   expect complaint("snag") == "Say which stitches, as in: snag c2"
   expect complaint("undo 3") == "Type undo by itself."

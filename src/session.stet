@@ -36,13 +36,47 @@ const help = """
     reset             take back all of your pins and snags
     hint              suggest a next step
     show              show the chart and the target, as an empty line does
+    patterns          list the patterns
+    play heart        start a pattern, by its name or its number
+    next              start the next pattern
+    reknit            start this pattern on a new chart
     quit         (q)  stop
   """
 
-pub type Session { pattern: Pattern, seed: Int, game: Game, pub readonly is_over: Bool = false }
+pub type Session {
+  pattern: Pattern,
+  seed: Int,
+  game: Game,
+  made: List<Pattern> = [],
+  pub readonly is_over: Bool = false,
+}
 
 pub fn Session.new(pattern: Pattern, seed: Int) -> Session {
   Session { pattern, seed, game: Game(pattern.puzzle(seed)) }
+}
+
+fn Session.start(edit self, pattern: Pattern, seed: Int) -> Text {
+  self = Session { ..Session(pattern, seed), made: @made }
+  @board()
+}
+
+// Seeds are only labels, so it does no harm to wrap after the largest.
+fn Session.next_seed(self) -> Int { @seed +% 1 }
+
+// After the last pattern, the book starts again on new charts.
+fn Session.start_next(edit self) -> Text {
+  if Pattern.all.get(Int(@pattern) + 1) is some(next) { return @start(next, @seed) }
+  @start(Pattern.all[0], @next_seed())
+}
+
+fn Session.pattern_list(self) -> Text {
+  var lines: List<Text> = ["   Pattern    Pins  Snags"]
+  for pattern in Pattern.all {
+    line = "{pattern.number()}  {pattern.name.pad_end(13)} {pattern.pins}      {pattern.snags}"
+    lines.push(if @made.has(pattern) { "{line}  made" } else { line })
+  }
+
+  paragraphs([lines.join("\n"), "Choose one by its name or its number, as in: play heart"])
 }
 
 // The chart and the target, and what the player has left.
@@ -58,7 +92,11 @@ pub fn Session.board(self) -> Text {
 }
 
 fn Session.status(self) -> Text {
-  if @game.is_won() { return "That's the {@pattern.name}, stitch for stitch!" }
+  if @game.is_won() {
+    ending = if @made.size == Pattern.all.size { "You've made every pattern! " } else { "" }
+    return "That's the {@pattern.name}, stitch for stitch!\n{ending}Type next, reknit or patterns."
+  }
+
   puzzle = @game.puzzle
   pins = "Pins left: {@game.pins_left()} of {puzzle.pins_allowed()}."
   snags = "Snags left: {@game.snags_left()} of {puzzle.snags_allowed()}."
@@ -80,6 +118,10 @@ fn Session.obey(edit self, command: Command) -> Text {
     }
     :hint => @advice()
     :show => @board()
+    :list_patterns => @pattern_list()
+    :choose(pattern) => @start(pattern, @seed)
+    :next_pattern => @start_next()
+    :reknit => @start(@pattern, @next_seed())
     :help => help
     :quit => {
       @is_over = true
@@ -91,6 +133,7 @@ fn Session.obey(edit self, command: Command) -> Text {
 fn Session.play(edit self, move: Move) -> Text {
   before = @game.open()
   @game.play(move)
+  if @game.is_won() { @made.push_unique(@pattern) }
   run = report.run(@game, before)
   if run.is_empty() { return @board() }
   paragraphs([run.join("\n"), report.comparison(@game).join("\n"), @status()])

@@ -51,11 +51,43 @@ test "a refused move is explained" {
   expect session.respond("pin c2") == "c2 is already a hole. Undo to knit it back up."
 }
 
-test "every pattern is won by typing its solution" {
-  var session = Session(each(Pattern.all), each(0..3))
+// Returns the reply to the last move.
+fn type_the_solution(edit session: Session) -> Text {
   puzzle = session.game.puzzle
   expect not session.respond("pin {puzzle.chart.names(puzzle.solution.pins)}").contains("That's")
-  expect session.respond("snag {puzzle.chart.names(puzzle.solution.snags)}").contains("That's")
+  session.respond("snag {puzzle.chart.names(puzzle.solution.snags)}")
+}
+
+test "every pattern is won by typing its solution" {
+  var session = Session(each(Pattern.all), each(0..3))
+  expect type_the_solution(edit session).contains("That's")
+}
+
+test "next goes through the book, and then starts it again on new charts" {
+  var session = raindrop()
+  for pattern in Pattern.all {
+    reply = type_the_solution(edit session)
+    expect reply.contains("That's the {pattern.name}")
+    expect reply.contains("every pattern") == (pattern == :snowflake)
+    _ = session.respond("next")
+  }
+
+  expect session.board() == Session(:raindrop, 2).board()
+}
+
+test "the list marks the patterns that have been made" {
+  var session = raindrop()
+  _ = type_the_solution(edit session)
+  expect session.respond("play owl") == Session(:owl, 1).board()
+  expect session.respond("undo") == "There's nothing to undo."
+  expect session.respond("patterns").lines()[..3]
+    == ["   Pattern    Pins  Snags", "1  raindrop      1      1  made", "2  wishbone      2      1"]
+}
+
+test "reknit moves on to the next seed" {
+  var session = raindrop(), last = Session(:raindrop, Int.max_value())
+  expect session.respond("reknit") == Session(:raindrop, 2).board()
+  expect last.respond("reknit") == Session(:raindrop, Int.min_value()).board()
 }
 
 test "each hint ends with a command to type" {
