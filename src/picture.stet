@@ -84,6 +84,32 @@ pub fn compact(chart: Chart, looks: [Look]) -> List<Text> {
   lines
 }
 
+// The left and right sleeves, beside the first rows of the body.
+const sleeves: List<(Text, Text)> = [
+  (`  /  `, `  \`),
+  (` /   `, `   \`),
+  (`/   /`, `\   \`),
+  (`|  | `, ` |  |`),
+  (`|##| `, ` |##|`),
+]
+
+// Draws the lace on the front of a sweater.
+pub fn on_a_sweater(chart: Chart, open: [Bool]) -> List<Text> {
+  shoulder = "_".repeat(chart.width)
+  slope = " ".repeat(chart.width)
+  var lines: List<Text> = ["    {shoulder}     {shoulder}", "   /{slope}\\___/{slope}\\"]
+  for row in 0..chart.rows() {
+    (left, right) = sleeves.get(row) else ("     ", "")
+    stitches = open[row * chart.width..(row + 1) * chart.width]
+    lines.push(
+      "{left}| {stitches.map(is_open => if is_open { "O" } else { " " }).join(" ")} |{right}"
+    )
+  }
+
+  lines.push("     |{"#".repeat(2 * chart.width + 1)}|")
+  lines
+}
+
 pub fn titled(title: Str, picture: [Text]) -> List<Text> {
   var lines: List<Text> = [margin + title]
   lines.extend(picture)

@@ -3,7 +3,9 @@ import ./command { Command, parse }
 import ./game { Game, Move, Refusal }
 import ./hint { hint_for }
 import ./patterns { Pattern }
-import ./picture { compact, game_looks, lace_looks, side_by_side, titled, with_threads }
+import ./picture {
+  compact, game_looks, lace_looks, on_a_sweater, side_by_side, titled, with_threads,
+}
 import ./report
 
 pub const welcome = """
@@ -136,7 +138,14 @@ fn Session.play(edit self, move: Move) -> Text {
   if @game.is_won() { @made.push_unique(@pattern) }
   run = report.run(@game, before)
   if run.is_empty() { return @board() }
-  paragraphs([run.join("\n"), report.comparison(@game).join("\n"), @status()])
+
+  var parts: List<Text> = [run.join("\n"), report.comparison(@game).join("\n")]
+  if @game.is_won() {
+    parts.push(on_a_sweater(@game.puzzle.chart, @game.open()).join("\n"))
+  }
+
+  parts.push(@status())
+  paragraphs(parts)
 }
 
 fn Session.advice(self) -> Text {

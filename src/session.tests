@@ -51,6 +51,23 @@ test "a refused move is explained" {
   expect session.respond("pin c2") == "c2 is already a hole. Undo to knit it back up."
 }
 
+test "a win shows the finished sweater" {
+  var session = raindrop()
+  expect type_the_solution(edit session).contains(
+    [
+      `    _____     _____`,
+      `   /     \___/     \`,
+      `  /  |     O     |  \`,
+      ` /   |     O     |   \`,
+      `/   /|   O O O   |\   \`,
+      `|  | |   O O O   | |  |`,
+      `|##| |     O     | |##|`,
+      `     |           |`,
+      `     |###########|`,
+    ].join("\n")
+  )
+}
+
 // Returns the reply to the last move.
 fn type_the_solution(edit session: Session) -> Text {
   puzzle = session.game.puzzle
