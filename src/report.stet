@@ -23,7 +23,8 @@ fn event_at(game: Game, before: [Bool], after: [Bool], at: Stitch) -> Event? {
   if chart.is_let_go(after, at) { :pinned } else { :hangs_on }
 }
 
-fn row_story(game: Game, before: [Bool], after: [Bool], row: Int) -> Text {
+// Returns a clause for each kind of event in the row.
+fn row_story(game: Game, before: [Bool], after: [Bool], row: Int) -> List<Text> {
   chart = game.puzzle.chart
   stitches = List.filled_by(chart.width, column => Stitch(row * chart.width + column))
   var clauses = List<Text>()
@@ -33,7 +34,25 @@ fn row_story(game: Game, before: [Bool], after: [Bool], row: Int) -> Text {
     clauses.push("{chart.names(met)} {if met.size == 1 { event.one } else { event.several }}")
   }
 
-  clauses.join(", ")
+  clauses
+}
+
+const screen_width = 80
+
+// Puts the clauses beside a row's picture, and carries those that don't fit over to the next line.
+fn captioned(picture: Str, clauses: [Text]) -> List<Text> {
+  var lines = List<Text>(), line = "{picture}  "
+  for index, clause in clauses {
+    piece = if index + 1 < clauses.size { " {clause}," } else { " {clause}" }
+    if line.size + piece.size > screen_width {
+      lines.push(replace(edit line, " ".repeat(picture.size + 2)))
+    }
+
+    line.add(piece)
+  }
+
+  lines.push(line.trim_end())
+  lines
 }
 
 // The run that the last move set off, a row at a time, from where it starts to where it stops.
@@ -46,7 +65,7 @@ pub fn run(game: Game, before: [Bool]) -> List<Text> {
 
   picture = compact(chart, game_looks(game))
   var lines: List<Text> = [picture[0]]
-  for row in first..=last { lines.push("{picture[row + 1]}   {stories[row]}".trim_end()) }
+  for row in first..=last { lines.append(captioned(picture[row + 1], stories[row])) }
   titled("The run", lines)
 }
 

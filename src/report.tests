@@ -27,6 +27,16 @@ test "a second run tells only what's new" {
   expect run(game, game.open()).is_empty()
 }
 
+test "a busy row's story goes on in the next line" {
+  picture = " 5  O P @ . . O . . @ . O"
+  clauses: List<Text> = ["c5 i5 are snagged", "a5 f5 k5 let go", "b5 is pinned", "d5 hangs on"]
+  expect captioned(picture, clauses) == [
+    " 5  O P @ . . O . . @ . O   c5 i5 are snagged, a5 f5 k5 let go, b5 is pinned,",
+    "                            d5 hangs on",
+  ]
+  expect captioned(picture, []) == [picture]
+}
+
 test "the comparison marks each hole that's missing or extra" {
   var game = sample_game()
   game.play(:snag([0]))
