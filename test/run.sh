@@ -5,3 +5,20 @@ set -e
 printf 'snag c1\nundo\npin e5\nsnag c1\nquit\n' | "$PROGRAM" --seed 1 > out
 grep -qF '9 right (O), 0 missing (-), 2 extra (+)' out
 grep -qF "That's the raindrop" out
+
+# A long game can be undone to its start.
+{
+  yes 'snag e1
+reset' | head -n 10000
+  yes undo | head -n 10001
+} | "$PROGRAM" snowflake > out
+[ "$(grep -c 'nothing to undo' out)" = 1 ]
+
+# So can a move that's typed on a very long line.
+{
+  printf 'pin '
+  yes a1 | head -n 1000000 | tr '\n' ' '
+  printf '\nundo\n'
+} | "$PROGRAM" > out
+[ "$(grep -c 'Pins left: 0 of 1' out)" = 1 ]
+[ "$(grep -c 'Pins left: 1 of 1' out)" = 2 ]
