@@ -1,5 +1,5 @@
 // A puzzle as it's being played.
-import ./chart { Marks, Stitch, obeys_the_rule, only_one_outcome }
+import ./chart { Marks, Stitch, obeys_the_rule }
 import ./puzzle { Puzzle, the_solution_makes_the_target }
 
 // The holes aren't stored. They're worked out from the marks, so the order of the moves can't
@@ -80,6 +80,19 @@ fn Game.marks_after(self, move: Move) -> Marks {
 // Makes the whole move, or none of it.
 pub fn Game.play(edit self, move: Move) {
   claim if fails { self == old self } else { @past == old @past + [old @marks] }
+
+  // A pin or a snag takes effect where it was put, and neither one moves an earlier pin.
+  claim if succeeds and move is :pin(stitches) {
+    every at in stitches { @marks.pins.has(at) and not @open()[at] }
+  }
+
+  claim if succeeds and move is :snag(stitches) {
+    every at in stitches { @open()[at] }
+  }
+
+  claim if move is :pin(_) | :snag(_) {
+    every at in old @marks.pins { @marks.pins.has(at) }
+  }
 
   marks = @marks_after(move)
   @past.push(replace(edit @marks, marks))
