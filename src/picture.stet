@@ -45,7 +45,7 @@ fn stitches_line(chart: Chart, looks: [Look], row: Int, spacing: Str) -> Text {
 
 // The threads between the stitch above `at` and the next one, and the two stitches below them.
 fn slant_symbol(chart: Chart, at: Stitch) -> Str {
-  above = at - chart.width
+  above = Stitch(at - chart.width)
   match (chart.holders[at + 1].has(above), chart.holders[at].has(above + 1)) {
     (true, true) => "X"
     (true, false) => `\`
@@ -59,7 +59,7 @@ fn threads_line(chart: Chart, row: Int) -> Text {
   var line = copy margin
   for column in 0..chart.width {
     at = row * chart.width + column
-    line.add(if chart.holders[at].has(at - chart.width) { "|" } else { " " })
+    line.add(if chart.holders[at].has(Stitch(at - chart.width)) { "|" } else { " " })
     if column + 1 < chart.width { line.add(" {slant_symbol(chart, at)} ") }
   }
 
