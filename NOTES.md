@@ -15,3 +15,22 @@
 5. I can never use more pins or snags than are allowed, and a refused move costs me nothing.
 6. Undo is free: it gives back the sweater, the pins and the snags just as they were.
 7. What's printed is true: the chart shows what holds what, and the run shows what came loose.
+
+## Other rules
+- The pins and snags allowed are the fewest that make the target, so a chart has one solution.
+- Any stitch can be snagged or pinned, in any row, unless it's already a hole or has a pin in it.
+- A run starts as soon as its snag is made, so a pin has to be there first.
+- Pulling out a pin lets go the run that it held, so one pin can't do the work of two.
+- A command that names several stitches is one move: it's made, refused or undone as a whole. A
+  stitch that's named twice counts once.
+- Case and commas in a command don't matter. A mistake is explained on standard output, and the game
+  goes on.
+- A reset can be undone. Starting a pattern or a new chart can't, and clears the moves to undo.
+- Following the hints wins from any position, and they cost nothing.
+- A pattern and a seed always give the same chart. `reknit` adds one to the seed, and so does `next`
+  after the last pattern, which goes back to the first.
+- Every pattern is open from the start. Those that were made are marked until the program ends, and
+  nothing is saved.
+- The game ends with 0 at `quit` or at the end of the input, won or not. A wrong argument, or input
+  that can't be read, ends it with 2.
+- It prints whole lines, with no prompt. They fit in 80 columns, unless one quotes a long mistake.
