@@ -12,6 +12,7 @@ pub type Puzzle {
   // The solution has nothing to spare.
   claim every at in @solution.pins { needs_a_pin(@chart, @target, at) }
   claim every at in @solution.snags { needs_a_snag(@chart, @target, at) }
+  claim @solution.pins.all_distinct(at => at) and @solution.snags.all_distinct(at => at)
 
 spec fn needs_a_pin(chart: Chart, target: [Bool], at: Int) -> Bool {
   0 <= at < target.size and not target[at] and has_lost_its_hold(chart, target, at)
@@ -29,6 +30,9 @@ pub fn Puzzle.new(take chart: Chart, take target: List<Bool>) -> Puzzle {
 
   var pins = List<Stitch>(), snags = List<Stitch>()
   for at, is_hole in target {
+    invariant pins.all_distinct(pin => pin) and pins.all(pin => pin < at)
+    invariant snags.all_distinct(snag => snag) and snags.all(snag => snag < at)
+
     is_let_go = chart.is_let_go(target, at)
     if is_hole and not is_let_go { snags.push(at) }
     if is_let_go and not is_hole { pins.push(at) }
@@ -51,4 +55,26 @@ pub proof fn no_other_way_makes_the_target(puzzle: Puzzle, marks: Marks) {
   require puzzle.chart.unravel(marks) == puzzle.target
   claim every at in puzzle.solution.pins { marks.pins.has(at) }
   claim every at in puzzle.solution.snags { marks.snags.has(at) }
+}
+
+// The target can't be made with fewer pins than are allowed, or with fewer snags.
+pub proof fn the_allowance_is_the_fewest(puzzle: Puzzle, marks: Marks) {
+  require puzzle.chart.unravel(marks) == puzzle.target
+  claim marks.pins.size >= puzzle.pins_allowed() and marks.snags.size >= puzzle.snags_allowed()
+
+  no_other_way_makes_the_target(puzzle, marks)
+  pigeonhole(puzzle.solution.pins, at => at, marks.pins)
+  pigeonhole(puzzle.solution.snags, at => at, marks.snags)
+}
+
+// Marks that make the target within the allowance are the solution's, with none besides.
+pub proof fn a_chart_has_one_solution(puzzle: Puzzle, marks: Marks) {
+  require puzzle.chart.unravel(marks) == puzzle.target
+  require marks.pins.size <= puzzle.pins_allowed(), marks.snags.size <= puzzle.snags_allowed()
+  claim every at: Stitch { marks.pins.has(at) == puzzle.solution.pins.has(at) }
+  claim every at: Stitch { marks.snags.has(at) == puzzle.solution.snags.has(at) }
+
+  no_other_way_makes_the_target(puzzle, marks)
+  pigeonhole(puzzle.solution.pins, at => at, marks.pins)
+  pigeonhole(puzzle.solution.snags, at => at, marks.snags)
 }
