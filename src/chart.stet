@@ -3,6 +3,12 @@
 // Stitches are numbered in reading order, from 0 at the top left.
 pub type Stitch = Size
 
+// A list that names each of its stitches once, so that its size is the number of stitches.
+pub type Stitches = List<Stitch>
+  where every i in 0..it.size {
+    every j in 0..i { it[i] != it[j] }
+  }
+
 // A column is named by a letter.
 pub type Width = Int where 1 <= it <= 26
 

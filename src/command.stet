@@ -1,6 +1,6 @@
 // Reads a line that the player typed.
 import printf
-import ./chart { Chart, Stitch, column_letter }
+import ./chart { Chart, Stitch, Stitches, column_letter }
 import ./game { Move }
 import ./patterns { Pattern }
 
@@ -55,7 +55,7 @@ fn parse_pattern(choice: Str) -> Pattern {
 }
 
 // A stitch that's named twice counts once.
-fn parse_stitches(verb: Str, names: [Text], chart: Chart) -> List<Stitch> {
+fn parse_stitches(verb: Str, names: [Text], chart: Chart) -> Stitches {
   if names.is_empty() {
     fail Mistake { message: "Say which stitches, as in: {verb} c2" }
   }

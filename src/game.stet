@@ -1,5 +1,5 @@
 // A puzzle as it's being played.
-import ./chart { Marks, Stitch, obeys_the_rule }
+import ./chart { Chart, Marks, Stitch, Stitches, obeys_the_rule }
 import ./puzzle { Puzzle, the_solution_makes_the_target }
 
 // The holes aren't stored. They're worked out from the marks, so the order of the moves can't
@@ -7,14 +7,23 @@ import ./puzzle { Puzzle, the_solution_makes_the_target }
 pub type Game { pub readonly puzzle: Puzzle, pub readonly marks: Marks, past: List<Marks> }
   claim is_within_allowance(@puzzle, @marks)
   claim every marks in @past { is_within_allowance(@puzzle, marks) }
+  claim is_in_order(@puzzle.chart, @marks)
+  claim every marks in @past { is_in_order(@puzzle.chart, marks) }
   claim every method { @puzzle == old @puzzle }
 
 spec fn is_within_allowance(puzzle: Puzzle, marks: Marks) -> Bool {
   marks.pins.size <= puzzle.solution.pins.size and marks.snags.size <= puzzle.solution.snags.size
 }
 
-// A move names each of its stitches once.
-pub type Move = pin(List<Stitch>) | unpin(List<Stitch>) | snag(List<Stitch>) | reset
+// Each mark is on the chart, and no stitch has two.
+spec fn is_in_order(chart: Chart, marks: Marks) -> Bool {
+  marks.pins.all_distinct(at => at)
+    and marks.snags.all_distinct(at => at)
+    and every at in marks.pins { at < chart.holders.size and not marks.snags.has(at) }
+    and every at in marks.snags { at < chart.holders.size }
+}
+
+pub type Move = pin(Stitches) | unpin(Stitches) | snag(Stitches) | reset
 
 pub type Refusal =
   | already_open(Stitch)
@@ -43,7 +52,15 @@ pub fn Game.is_won(self) -> Bool {
 }
 
 // Only a whole stitch with no pin in it can be pinned or snagged.
+spec fn is_untouched(game: Game, at: Stitch) -> Bool {
+  not game.open()[at] and not game.marks.pins.has(at)
+}
+
 fn Game.check_untouched(self, stitches: [Stitch]) {
+  claim if succeeds {
+    every at in stitches { at < @puzzle.chart.holders.size and is_untouched(self, at) }
+  }
+
   open = @open()
   for at in stitches {
     if open[at] { fail Refusal.already_open(at) }
@@ -52,6 +69,8 @@ fn Game.check_untouched(self, stitches: [Stitch]) {
 }
 
 fn Game.marks_after(self, move: Move) -> Marks {
+  claim if succeeds { is_in_order(@puzzle.chart, result) }
+
   match move {
     :pin(stitches) => {
       @check_untouched(stitches)
