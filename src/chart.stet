@@ -92,3 +92,48 @@ proof fn agree_before(chart: Chart, marks: Marks, one: [Bool], other: [Bool], en
 
   if end > 0 { agree_before(chart, marks, one, other, end - 1) }
 }
+
+// A hole stays open under other marks, so long as they keep every snag and pin none of the holes.
+pub proof fn holes_stay_open(chart: Chart, before: Marks, after: Marks) {
+  require every at in before.snags { after.snags.has(at) }
+  require every at, is_open in chart.unravel(before) {
+    if is_open { not after.pins.has(at) }
+  }
+
+  claim every at, is_open in chart.unravel(before) {
+    if is_open { chart.unravel(after)[at] }
+  }
+
+  stay_open_before(
+    chart,
+    before,
+    after,
+    chart.unravel(before),
+    chart.unravel(after),
+    chart.holders.size,
+  )
+}
+
+proof fn stay_open_before(
+  chart: Chart,
+  before: Marks,
+  after: Marks,
+  was_open: [Bool],
+  open: [Bool],
+  end: Int,
+) {
+  require obeys_the_rule(chart, before, was_open), obeys_the_rule(chart, after, open)
+  require every at in before.snags { after.snags.has(at) }
+  require every at in 0..was_open.size {
+    if was_open[at] { not after.pins.has(at) }
+  }
+
+  require 0 <= end <= open.size
+  claim every at in 0..end {
+    if was_open[at] { open[at] }
+  }
+
+  if end > 0 {
+    stay_open_before(chart, before, after, was_open, open, end - 1)
+  }
+}

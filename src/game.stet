@@ -1,5 +1,5 @@
 // A puzzle as it's being played.
-import ./chart { Chart, Marks, Stitch, Stitches, obeys_the_rule }
+import ./chart { Chart, Marks, Stitch, Stitches, holes_stay_open, obeys_the_rule }
 import ./puzzle { Puzzle, the_solution_makes_the_target }
 
 // The holes aren't stored. They're worked out from the marks, so the order of the moves can't
@@ -34,7 +34,11 @@ pub type Refusal =
   | nothing_to_reset
   | nothing_to_undo
 
-pub fn Game.new(take puzzle: Puzzle) -> Game { Game { puzzle, marks: Marks {}, past: [] } }
+pub fn Game.new(take puzzle: Puzzle) -> Game {
+  claim result.puzzle == old puzzle and result.marks == Marks {} and result.past.is_empty()
+
+  Game { puzzle, marks: Marks {}, past: [] }
+}
 
 pub fn Game.open(self) -> List<Bool> {
   claim obeys_the_rule(@puzzle.chart, @marks, result)
@@ -53,12 +57,12 @@ pub fn Game.is_won(self) -> Bool {
 
 // Only a whole stitch with no pin in it can be pinned or snagged.
 spec fn is_untouched(game: Game, at: Stitch) -> Bool {
-  not game.open()[at] and not game.marks.pins.has(at)
+  game.open().get(at) == false and not game.marks.pins.has(at)
 }
 
 fn Game.check_untouched(self, stitches: [Stitch]) {
   claim if succeeds {
-    every at in stitches { at < @puzzle.chart.holders.size and is_untouched(self, at) }
+    every at in stitches { is_untouched(self, at) }
   }
 
   open = @open()
@@ -69,7 +73,11 @@ fn Game.check_untouched(self, stitches: [Stitch]) {
 }
 
 fn Game.marks_after(self, move: Move) -> Marks {
-  claim if succeeds { is_in_order(@puzzle.chart, result) }
+  claim succeeds == is_allowed(self, move)
+  claim if fails refusal { is_true_of(self, move, refusal) }
+  claim if succeeds {
+    is_made(move, @marks, result) and is_in_order(@puzzle.chart, result)
+  }
 
   match move {
     :pin(stitches) => {
@@ -96,8 +104,50 @@ fn Game.marks_after(self, move: Move) -> Marks {
   }
 }
 
+// The moves that the rules allow.
+pub spec fn is_allowed(game: Game, move: Move) -> Bool {
+  marks = game.marks
+  match move {
+    :pin(stitches) => stitches.all(at => is_untouched(game, at))
+      and marks.pins.size + stitches.size <= game.puzzle.solution.pins.size
+    :snag(stitches) => stitches.all(at => is_untouched(game, at))
+      and marks.snags.size + stitches.size <= game.puzzle.solution.snags.size
+    :unpin(stitches) => stitches.all(at => marks.pins.has(at))
+    :reset => marks.pins.size + marks.snags.size > 0
+  }
+}
+
+// A refusal's reason is true of the game and the move.
+spec fn is_true_of(game: Game, move: Move, refusal: Refusal) -> Bool {
+  match (refusal, move) {
+    (:already_open(at), :pin(stitches) | :snag(stitches)) =>
+      stitches.has(at) and game.open().get(at) == true
+    (:pinned(at), :pin(stitches) | :snag(stitches)) => stitches.has(at) and game.marks.pins.has(at)
+    (:not_pinned(at), :unpin(stitches)) => stitches.has(at) and not game.marks.pins.has(at)
+    (:too_few_pins, :pin(stitches)) => stitches.size > game.pins_left()
+    (:too_few_snags, :snag(stitches)) => stitches.size > game.snags_left()
+    (:nothing_to_reset, :reset) => game.marks == Marks {}
+    else => false
+  }
+}
+
+// A move changes the marks on the stitches that it names, and no others. A reset clears them all.
+pub spec fn is_made(move: Move, before: Marks, after: Marks) -> Bool {
+  match move {
+    :pin(stitches) => after.pins == before.pins + stitches and after.snags == before.snags
+    :snag(stitches) => after.snags == before.snags + stitches and after.pins == before.pins
+    :unpin(stitches) => after.snags == before.snags and every at: Stitch {
+      after.pins.has(at) == (before.pins.has(at) and not stitches.has(at))
+    }
+    :reset => after == Marks {}
+  }
+}
+
 // Makes the whole move, or none of it.
 pub fn Game.play(edit self, move: Move) {
+  claim succeeds == is_allowed(old self, move)
+  claim if fails refusal { is_true_of(old self, move, refusal) }
+  claim if succeeds { is_made(move, old @marks, @marks) }
   claim if fails { self == old self } else { @past == old @past + [old @marks] }
 
   // A pin or a snag takes effect where it was put, and neither one moves an earlier pin.
@@ -113,7 +163,19 @@ pub fn Game.play(edit self, move: Move) {
     every at in old @marks.pins { @marks.pins.has(at) }
   }
 
+  // Only a reset closes a hole, and it closes them all. A pin opens none.
+  claim if move is not :reset {
+    every at, was_open in (old self).open() {
+      if was_open { @open()[at] }
+    }
+  }
+
+  claim if succeeds and move is :reset { not @open().has(true) }
+  claim if move is :pin(_) { @open() == (old self).open() }
+
   marks = @marks_after(move)
+  proof if move is not :reset { holes_stay_open(@puzzle.chart, @marks, marks) }
+  proof if move is :pin(_) { holes_stay_open(@puzzle.chart, marks, @marks) }
   @past.push(replace(edit @marks, marks))
 }
 
