@@ -4,11 +4,17 @@ import ./puzzle { Puzzle, the_solution_makes_the_target }
 
 // The holes aren't stored. They're worked out from the marks, so the order of the moves can't
 // change them, and pulling out a pin lets its run go on.
-pub type Game { pub readonly puzzle: Puzzle, pub readonly marks: Marks, past: List<Marks> }
+pub type Game {
+  pub readonly puzzle: Puzzle,
+  pub readonly marks: Marks,
+  pub readonly past: List<Marks>,
+}
   claim is_within_allowance(@puzzle, @marks)
   claim every marks in @past { is_within_allowance(@puzzle, marks) }
   claim is_in_order(@puzzle.chart, @marks)
   claim every marks in @past { is_in_order(@puzzle.chart, marks) }
+  // Undo leads all the way back to a plain sweater.
+  claim (@past.first() else @marks) == Marks {}
   claim every method { @puzzle == old @puzzle }
 
 spec fn is_within_allowance(puzzle: Puzzle, marks: Marks) -> Bool {

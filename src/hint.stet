@@ -1,11 +1,18 @@
 // Suggests a next step. A player who follows every hint wins, from any position.
-import ./chart { Stitch }
+import ./chart { Stitch, holes_stay_open }
 import ./game { Game }
+import ./puzzle { a_chart_has_one_solution, the_solution_makes_the_target }
 
 pub type Hint = undo(mistake: Stitch) | unpin(Stitch) | pin(Stitch) | snag(Stitch) | already_won
 
 // Only the solution makes the target, so any other mark is a mistake.
 pub fn hint_for(game: Game) -> Hint {
+  claim (result == :already_won) == game.is_won()
+  claim (result is :undo(_)) == has_to_go_back(game)
+  claim is_good_advice(game, result)
+
+  proof if game.is_won() { a_chart_has_one_solution(game.puzzle, game.marks) }
+  proof staying_on_course_wins(game)
   marks = game.marks
   solution = game.puzzle.solution
   if first_not_in(marks.snags, solution.snags) is some(at) { return :undo(at) }
@@ -23,4 +30,107 @@ pub fn hint_for(game: Game) -> Hint {
 
 fn first_not_in(stitches: [Stitch], others: [Stitch]) -> Stitch? {
   stitches.first_where(at => not others.has(at))
+}
+
+// The stitch that a hint names really is wrong, or really does need its mark.
+spec fn is_good_advice(game: Game, hint: Hint) -> Bool {
+  marks = game.marks
+  solution = game.puzzle.solution
+  match hint {
+    :undo(at) => (marks.snags.has(at) and not solution.snags.has(at))
+      or (marks.pins.has(at) and not solution.pins.has(at))
+      or (solution.pins.has(at) and game.open().get(at) == true)
+    :unpin(at) => marks.pins.has(at) and not solution.pins.has(at)
+    :pin(at) => is_on_course(game) and solution.pins.has(at) and not marks.pins.has(at)
+    :snag(at) => is_on_course(game)
+      and solution.snags.has(at)
+      and not marks.snags.has(at)
+      and has_all(marks.pins, solution.pins)
+    :already_won => true
+  }
+}
+
+spec fn has_all(stitches: [Stitch], wanted: [Stitch]) -> Bool { wanted.all(at => stitches.has(at)) }
+
+// Every mark is part of the solution, and no run has passed a stitch that needs a pin.
+spec fn is_on_course(game: Game) -> Bool {
+  solution = game.puzzle.solution
+  has_all(solution.snags, game.marks.snags)
+    and has_all(solution.pins, game.marks.pins)
+    and solution.pins.all(at => game.open().get(at) == false)
+}
+
+spec fn has_to_go_back(game: Game) -> Bool {
+  not game.marks.snags.is_empty() and not is_on_course(game)
+}
+
+spec fn has_every_mark(game: Game) -> Bool {
+  has_all(game.marks.pins, game.puzzle.solution.pins)
+    and has_all(game.marks.snags, game.puzzle.solution.snags)
+}
+
+// A player who's on course has no extra hole, and has won once every mark is made.
+proof fn staying_on_course_wins(game: Game) {
+  claim if is_on_course(game) {
+    every at, is_open in game.open() {
+      if is_open { game.puzzle.target[at] }
+    }
+  }
+
+  claim if is_on_course(game) and has_every_mark(game) { game.is_won() }
+
+  puzzle = game.puzzle
+  if is_on_course(game) {
+    the_solution_makes_the_target(puzzle)
+    holes_stay_open(puzzle.chart, game.marks, puzzle.solution)
+    if has_every_mark(game) { holes_stay_open(puzzle.chart, puzzle.solution, game.marks) }
+  }
+}
+
+// The hints first undo, then take out stray pins, and then add the marks that are missing.
+spec fn stages_left(game: Game) -> Int {
+  if has_to_go_back(game) { 2 } else if is_on_course(game) { 0 } else { 1 }
+}
+
+spec fn steps_left(game: Game) -> Int {
+  if has_to_go_back(game) { return game.past.size }
+  if is_on_course(game) { game.pins_left() + game.snags_left() } else { game.marks.pins.size }
+}
+
+// Each hint is accepted, and leaves fewer stages, or fewer steps in this one.
+fn follow_a_hint(edit game: Game) {
+  require not game.is_won()
+  claim succeeds
+  claim stages_left(game) <= stages_left(old game)
+  claim stages_left(game) < stages_left(old game) or steps_left(game) < steps_left(old game)
+
+  proof staying_on_course_wins(game)
+  match hint_for(game) {
+    :undo(_) => game.undo()
+    :unpin(at) => game.play(:unpin([at]))
+    :pin(at) => {
+      proof pigeonhole(game.marks.pins + [at], pin => pin, game.puzzle.solution.pins)
+      game.play(:pin([at]))
+    }
+    :snag(at) => {
+      proof pigeonhole(game.marks.snags + [at], snag => snag, game.puzzle.solution.snags)
+      game.play(:snag([at]))
+    }
+    :already_won => {}
+  }
+}
+
+// From any position, a player who does what each hint says is never refused, and comes to a win.
+pub fn following_the_hints_wins(start: Game) -> Bool {
+  claim terminates
+  claim succeeds and result
+
+  var game = copy start
+  while hint_for(game) != :already_won {
+    decreases (stages_left(game), steps_left(game))
+
+    follow_a_hint(edit game)
+  }
+
+  game.is_won()
 }
