@@ -12,12 +12,26 @@ pub type Stitches = List<Stitch>
 // A column is named by a letter.
 pub type Width = Int where 1 <= it <= 26
 
-// `holders` lists, for each stitch, the stitches that hold it. They all come before it, so a run
-// only travels down. A stitch with no holders hangs from the needle.
+// A row's number has at most two digits, so that the columns line up.
+pub const max_rows = 99
+
+// Whether a thread can run from `holder` to `at`: down one row, and over at most one column. A
+// picture has no way to show any other.
+pub fn is_in_reach(width: Width, holder: Stitch, at: Stitch) -> Bool {
+  column = at % width
+  above = at - width
+  holder == above
+    or (holder == above - 1 and column > 0)
+    or (holder == above + 1 and column + 1 < width)
+}
+
+// `holders` lists, for each stitch, the stitches that hold it. They're all in the row above, so a
+// run only travels down. A stitch with no holders hangs from the needle.
 pub data Chart { width: Width, holders: List<List<Stitch>> }
   where holders.size % width == 0,
+    holders.size <= max_rows * width,
     every at in 0..holders.size {
-      every holder in holders[at] { holder < at }
+      every holder in holders[at] { holder < at and is_in_reach(width, holder, at) }
     }
 
 pub fn Chart.rows(self) -> Size { @holders.size / @width }

@@ -40,3 +40,8 @@ test "matches a slow model" (holds: Holds, pins: List<Spot>, snags: List<Spot>) 
 test "a stitch is named by its column and its row" {
   expect swatch().names([0, 2, 3, 11]) == "a1 c1 a2 c4"
 }
+
+test "a thread reaches down one row and over one column, but not round an edge" {
+  reach = List.filled_by(9, at => holes(List.filled_by(9, holder => is_in_reach(3, holder, at))))
+  expect reach[3..] == [[0, 1], [0, 1, 2], [1, 2], [3, 4], [3, 4, 5], [4, 5]]
+}

@@ -13,11 +13,24 @@ pub table Look | symbol: Str {
 }
 
 pub fn lace_looks(open: [Bool]) -> List<Look> {
+  claim result.size == open.size
+  claim every at, look in result {
+    look == if open[at] { :hole } else { :whole }
+  }
+
   open.map(is_open => if is_open { Look.hole } else { Look.whole })
 }
 
 // The sweater as it is now, with the player's marks.
 pub fn game_looks(game: Game) -> List<Look> {
+  claim result.size == game.open().size
+  claim every at, look in result {
+    (look is :hole | :snagged) == game.open()[at]
+      and (look == :snagged) == game.marks.snags.has(at)
+      and (look == :pinned) == game.marks.pins.has(at)
+      and look is not :missing | :extra
+  }
+
   var looks = lace_looks(game.open())
   for at in game.marks.snags { looks[at] = :snagged }
   for at in game.marks.pins { looks[at] = :pinned }
@@ -34,13 +47,46 @@ pub table compared(is_open: Bool, is_wanted: Bool) -> Look {
 
 const margin = "    "  // This is as wide as a row's number.
 
+// Each column's letter is above its stitches, which are `pitch` places apart.
+spec fn shows_the_letters(line: [u8], chart: Chart, pitch: Int) -> Bool {
+  every column in 0..chart.width { seen_at(line, 4 + pitch * column) == 'a' + column }
+}
+
 fn letters_line(chart: Chart, spacing: Str) -> Text {
-  margin + List.filled_by(chart.width, column => "{column_letter(column)}").join(spacing)
+  claim shows_the_letters(result, chart, spacing.size + 1)
+
+  letters = List.filled_by(chart.width, column => "{column_letter(column)}")
+  proof evenly_spaced(letters, spacing)
+  margin + letters.join(spacing)
+}
+
+// The line has the row's number, and then each of its stitches, `pitch` places apart.
+spec fn shows_the_stitches(line: [u8], chart: Chart, looks: [Look], row: Int, pitch: Int) -> Bool {
+  number = row + 1
+  line.size == 5 + pitch * (chart.width - 1)
+    and seen_at(line, 0) == (if number < 10 { ' ' } else { '0' + number / 10 })
+    and seen_at(line, 1) == '0' + number % 10
+    and every column in 0..chart.width {
+      looks.get(row * chart.width + column) is some(look)
+        and appears_at(line, look.symbol, 4 + pitch * column)
+    }
 }
 
 fn stitches_line(chart: Chart, looks: [Look], row: Int, spacing: Str) -> Text {
+  require looks.size == chart.holders.size, 0 <= row < chart.rows()
+  claim shows_the_stitches(result, chart, looks, row, spacing.size + 1)
+
   symbols = looks[row * chart.width..(row + 1) * chart.width].map(look => look.symbol)
+  proof evenly_spaced(symbols, spacing)
   "{"{row + 1}".pad_start(2)}  {symbols.join(spacing)}"
+}
+
+proof fn evenly_spaced(symbols: [[u8]], spacing: [u8]) {
+  require symbols.size > 0, every symbol in symbols { symbol.size == 1 }
+  claim symbols.join(spacing).size == 1 + (spacing.size + 1) * (symbols.size - 1)
+  claim every i, symbol in symbols { symbols.join(spacing)[(spacing.size + 1) * i] == symbol[0] }
+
+  if symbols.size > 1 { evenly_spaced(symbols[..symbols.size - 1], spacing) }
 }
 
 // The threads between the stitch above `at` and the next one, and the two stitches below them.
@@ -54,20 +100,65 @@ fn slant_symbol(chart: Chart, at: Stitch) -> Str {
   }
 }
 
-// The threads that hold a row. Each has to come from the row above, from at most one column away.
+// What a player sees at a place in a line, which is blank past its end.
+spec fn seen_at(line: [u8], x: Int) -> u8 { line.get(x) else ' ' }
+
+// Whether a player sees a thread come down to a column from `step` columns to its right.
+spec fn shows_a_thread(line: [u8], column: Int, step: Int) -> Bool {
+  x = 4 + 4 * column
+  (step == -1 and seen_at(line, x - 2) is '\\' | 'X')
+    or (step == 0 and seen_at(line, x) == '|')
+    or (step == 1 and seen_at(line, x + 2) is '/' | 'X')
+}
+
+// The line shows every thread that holds a stitch in the row, and no other.
+spec fn shows_the_threads(line: [u8], chart: Chart, row: Int) -> Bool {
+  every column in 0..chart.width {
+    at = row * chart.width + column
+    0 <= at < chart.holders.size and every holder: Stitch {
+      chart.holders[at].has(holder) == shows_a_thread(line, column, holder - (at - chart.width))
+    }
+  }
+}
+
+// The threads that hold a row.
 fn threads_line(chart: Chart, row: Int) -> Text {
+  require 0 < row < chart.rows()
+  claim shows_the_threads(result, chart, row)
+
+  spec first = row * chart.width
   var line = copy margin
   for column in 0..chart.width {
+    invariant line.size == if column < chart.width { 4 + 4 * column } else { 1 + 4 * column }
+    invariant line[2] == ' '
+    invariant every done in 0..column {
+      (line[4 + 4 * done] == '|')
+        == chart.holders[first + done].has(Stitch(first + done - chart.width))
+    }
+
+    invariant every done in 0..min(column, chart.width - 1) {
+      line[6 + 4 * done] == slant_symbol(chart, first + done)[0]
+    }
+
     at = row * chart.width + column
     line.add(if chart.holders[at].has(Stitch(at - chart.width)) { "|" } else { " " })
     if column + 1 < chart.width { line.add(" {slant_symbol(chart, at)} ") }
   }
 
+  prove every column in 0..chart.width { (first + column) % chart.width == column }
   line.trim_end()
 }
 
 // Draws the stitches with the threads that hold them.
 pub fn with_threads(chart: Chart, looks: [Look]) -> List<Text> {
+  require looks.size == chart.holders.size
+  claim result.size == max(2 * chart.rows(), 1) and shows_the_letters(result[0], chart, 4)
+  claim every row in 0..chart.rows() {
+    shows_the_stitches(result[2 * row + 1], chart, looks, row, 4)
+  }
+
+  claim every row in 1..chart.rows() { shows_the_threads(result[2 * row], chart, row) }
+
   var lines: List<Text> = [letters_line(chart, "   ")]
   for row in 0..chart.rows() {
     if row > 0 { lines.push(threads_line(chart, row)) }
@@ -79,6 +170,10 @@ pub fn with_threads(chart: Chart, looks: [Look]) -> List<Text> {
 
 // Draws just the stitches, close together, so that the lace stands out.
 pub fn compact(chart: Chart, looks: [Look]) -> List<Text> {
+  require looks.size == chart.holders.size
+  claim result.size == chart.rows() + 1 and shows_the_letters(result[0], chart, 2)
+  claim every row in 0..chart.rows() { shows_the_stitches(result[row + 1], chart, looks, row, 2) }
+
   var lines: List<Text> = [letters_line(chart, " ")]
   for row in 0..chart.rows() { lines.push(stitches_line(chart, looks, row, " ")) }
   lines

@@ -43,3 +43,7 @@ test "a player can read what holds each stitch from the picture" (holds: Holds) 
     expect seen == chart.holders[at]
   }
 }
+
+test "each look has a symbol of its own" {
+  expect Look.all.map(look => look.symbol).join("") == ".O@P-+"
+}
