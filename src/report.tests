@@ -1,3 +1,4 @@
+import ./game { Move }
 import ./puzzle { Puzzle }
 import ./samples { Holds, Spot, chart_of, holes, stitches, swatch, target_with }
 
@@ -72,5 +73,64 @@ test "a run names the stitches that came loose, and no others" (
     for at in 0..12 {
       expect loose.contains(chart.name(at)) == (after[at] and not before[at])
     }
+  }
+}
+
+// What the lines of a run say of each stitch of a generated chart, in the words for one stitch.
+fn read_back(lines: [Text], chart: Chart) -> List<Text> {
+  var told = List.filled(12, Text(""))
+  for line in lines[min(2, lines.size)..] {
+    for clause in line[9..].split(',') {
+      names = clause.words().filter(word => word.size == 2 and word[1].is_digit())
+      words = clause.words().list()[names.size..].join(" ")
+      for name in names {
+        at = List.filled_by(12, each => chart.name(each)).find(name) else panic("no stitch {name}")
+        expect name[1] == line[1] and told[at] == ""
+        told[at] = match (words[..], names.size > 1) {
+          ("are snagged", true) => "is snagged"
+          ("let go", true) => "lets go"
+          ("are pinned", true) => "is pinned"
+          ("hang on", true) => "hangs on"
+          (_, false) => words
+          else => panic("\"{words}\" is said of several stitches")
+        }
+      }
+    }
+  }
+
+  told
+}
+
+test "a run's words say what happened to each stitch that it reached" (
+  holds: Holds,
+  pins: List<Spot>,
+  snags: List<(Spot, Spot)>,
+) {
+  chart = chart_of(holds)
+
+  // A checkerboard allows several pins and snags.
+  var game = Game(Puzzle(chart, List.filled_by(12, at => at % 2 == 0)))
+  for spot in pins {
+    game.play(:pin([spot])) catch _ {}
+  }
+
+  var moves = snags.map(((one, other)) => Move.snag(Set.of(stitches([one, other])).keys()))
+  moves.extend(pins.map(spot => Move.unpin([spot])))
+  for move in moves {
+    before = game.open()
+    game.play(move) catch _ { continue }
+    after = game.open()
+    expect read_back(run(game, before), chart) == List<Text>.filled_by(12, at => {
+      holders = chart.holders[at]
+      if after[at] {
+        if before[at] { "" } else if game.marks.snags.has(at) { "is snagged" } else { "lets go" }
+      } else if holders.all(holder => after[holder] == before[holder]) {
+        ""
+      } else if holders.all(holder => after[holder]) {
+        "is pinned"
+      } else {
+        "hangs on"
+      }
+    })
   }
 }
