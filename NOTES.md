@@ -29,6 +29,7 @@
 - Following the hints wins from any position, and they cost nothing.
 - A pattern and a seed always give the same chart. `reknit` adds one to the seed, and so does `next`
   after the last pattern, which goes back to the first.
+- If the knitter finds no chart for a seed, the pattern is played on seed 0's, which the build knits.
 - Every pattern is open from the start. Those that were made are marked until the program ends, and
   nothing is saved.
 - The game ends with 0 at `quit` or at the end of the input, won or not. A wrong argument, or input

@@ -11,18 +11,22 @@ pub data Lace { width: Width, holes: List<Bool> } where holes.size % width == 0
 
 pub data Design { lace: Lace, pins: Size, snags: Size }
 
-const max_attempts = 10_000
+pub const max_attempts = 10_000
+
+// The puzzle's target is the design's lace, and it takes just the design's pins and snags.
+pub spec fn suits(puzzle: Puzzle, design: Design) -> Bool {
+  puzzle.chart.width == design.lace.width
+    and puzzle.target == design.lace.holes
+    and puzzle.pins_allowed() == design.pins
+    and puzzle.snags_allowed() == design.snags
+}
 
 // Returns none if it finds no chart that suits the design. The same seed gives the same chart.
-pub fn knit(design: Design, seed: Int) -> Puzzle? {
-  claim if result is some(puzzle) {
-    puzzle.target == design.lace.holes
-      and puzzle.pins_allowed() == design.pins
-      and puzzle.snags_allowed() == design.snags
-  }
+pub fn knit(design: Design, seed: Int, attempts: Size = max_attempts) -> Puzzle? {
+  claim if result is some(puzzle) { suits(puzzle, design) }
 
   var rng = random.new(seed)
-  for _ in 0..max_attempts {
+  for _ in 0..attempts {
     chart = propose_chart(design, edit rng) else continue
     puzzle = Puzzle(chart, design.lace.holes)
     is_as_designed = puzzle.pins_allowed() == design.pins and puzzle.snags_allowed() == design.snags

@@ -1,5 +1,5 @@
 // The book of lace patterns, from the easiest to the hardest.
-import ./knit { Design, Lace, knit }
+import ./knit { Design, Lace, knit, max_attempts, suits }
 import ./puzzle { Puzzle }
 
 pub table Pattern | pins: Size | snags: Size {
@@ -17,13 +17,25 @@ pub table Pattern | pins: Size | snags: Size {
 // Patterns are numbered from 1.
 pub fn Pattern.number(self) -> Int { Int(self) + 1 }
 
-// The knitter's attempts suit the hardest of these about one time in twenty. A new pattern may need
-// more pins or snags than it seems to, which the tests will show.
-pub fn Pattern.puzzle(self, seed: Int) -> Puzzle {
-  knit(@design(), seed) else panic("every pattern in the book can be knitted")
+// The build reads each drawing and knits a spare chart for it, so a pattern that can't be knitted
+// stops the build and never a game. A new one may need more pins or snags than it seems to.
+const designs: List<Design> = Pattern.all.map(pattern => pattern.read_design())
+
+const spares: List<Puzzle> =
+  designs.map(design => knit(design, 0) else panic("a pattern can't be knitted"))
+
+pub fn Pattern.design(self) -> read Design { designs[Int(self)] }
+
+// The knitter's attempts suit the hardest of these about one time in twenty, so no seed is known
+// to need the spare.
+pub fn Pattern.puzzle(self, seed: Int, attempts: Size = max_attempts) -> Puzzle {
+  claim suits(result, @design())
+  claim result.pins_allowed() == @pins and result.snags_allowed() == @snags
+
+  knit(@design(), seed, attempts) else spares[Int(self)]
 }
 
-fn Pattern.design(self) -> Design {
+fn Pattern.read_design(self) -> Design {
   rows = @drawing().lines()
   holes = rows.flat_map(row => row.words().map(symbol => symbol == "O"))
   Design { lace: Lace { width: holes.size / rows.size, holes }, pins: @pins, snags: @snags }

@@ -21,3 +21,13 @@ test "every pattern can be knitted and won" {
   expect puzzle.pins_allowed() == pattern.pins and puzzle.snags_allowed() == pattern.snags
   expect every_puzzle_can_be_won(puzzle)
 }
+
+test "the knitter finds a chart of its own for any seed" (seed: Int) {
+  expect knit(each(Pattern.all).design(), seed) is not none
+}
+
+test "if the knitter gives up, the pattern is played on its spare chart" {
+  pattern = each(Pattern.all)
+  expect knit(pattern.design(), 7, attempts: 0) is none
+  expect pattern.puzzle(7, attempts: 0) == pattern.puzzle(0)
+}

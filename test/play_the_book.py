@@ -45,5 +45,8 @@ def solve(board):
 for number in range(1, PATTERNS + 1):
     # The first board is the one that the program opens with.
     boards = play(number, ["reknit"] * (CHARTS_PER_PATTERN - 1)).split("\nPattern ")[2:]
+    # A knitter that gave up would hand out its spare chart, which is seed 0's.
+    charts = [board.split("\n\n")[1] for board in boards]
+    assert charts.count(charts[0]) == 1, number
     commands = [command for board in boards for command in solve(board) + ["reknit"]]
     assert play(number, commands).count("stitch for stitch!") == CHARTS_PER_PATTERN, number
