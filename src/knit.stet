@@ -3,11 +3,12 @@
 // It first picks the stitches that will need them. That settles, for every stitch, whether it must
 // hang from holes alone, and each row's threads can then be laid without looking at any other's.
 import random
-import ./chart { Chart, Stitch, Width }
+import ./chart { Chart, Stitch, Width, is_in_reach, max_rows }
 import ./puzzle { Puzzle }
 
 // `holes` has an item for each stitch.
-pub data Lace { width: Width, holes: List<Bool> } where holes.size % width == 0
+pub data Lace { width: Width, holes: List<Bool> }
+  where holes.size % width == 0, width <= holes.size <= max_rows * width
 
 pub data Design { lace: Lace, pins: Size, snags: Size }
 
@@ -24,6 +25,8 @@ pub spec fn suits(puzzle: Puzzle, design: Design) -> Bool {
 // Returns none if it finds no chart that suits the design. The same seed gives the same chart.
 pub fn knit(design: Design, seed: Int, attempts: Size = max_attempts) -> Puzzle? {
   claim if result is some(puzzle) { suits(puzzle, design) }
+  claim never panics
+  claim terminates
 
   var rng = random.new(seed)
   for _ in 0..attempts {
@@ -50,7 +53,20 @@ fn has_a_crossing(chart: Chart) -> Bool {
 // The rows are all as wide, and no thread ends, so a row with a merge has a split too.
 fn has_a_merge(chart: Chart) -> Bool { chart.holders.any(holders => holders.size > 1) }
 
+// The holders of the stitches from `first` on are all within a thread's reach.
+spec fn are_in_reach(holders: [List<Stitch>], width: Width, first: Stitch) -> Bool {
+  first + holders.size <= max_rows * width and every index, above in holders {
+    every holder in above {
+      holder < first + index and is_in_reach(width, holder, first + index)
+    }
+  }
+}
+
 fn propose_chart(design: Design, edit rng: random.Rng) -> Chart? {
+  claim if result is some(chart) {
+    chart.width == design.lace.width and chart.holders.size == design.lace.holes.size
+  }
+
   lace = design.lace
   var is_let_go = copy lace.holes
   for at in try pick_places(lace, true, design.snags, edit rng) { is_let_go[at] = false }
@@ -58,6 +74,9 @@ fn propose_chart(design: Design, edit rng: random.Rng) -> Chart? {
 
   var holders = List.filled(lace.width, List<Stitch>())
   for first in lace.width..lace.holes.size by lace.width {
+    invariant holders.size == first and first % lace.width == 0
+    invariant are_in_reach(holders, lace.width, 0)
+
     holders.append(try lay_row(lace, is_let_go, first, edit rng))
   }
 
@@ -67,6 +86,10 @@ fn propose_chart(design: Design, edit rng: random.Rng) -> Chart? {
 // Picks `count` holes to snag, or whole stitches to pin. A stitch that's unlike all that could hold
 // it has to be picked, and one that's like them all can't be.
 fn pick_places(lace: Lace, among_holes: Bool, count: Size, edit rng: random.Rng) -> List<Stitch>? {
+  claim if result is some(places) {
+    every at in places { at < lace.holes.size }
+  }
+
   var forced = List<Stitch>(), optional = List<Stitch>()
   for at, is_hole in lace.holes {
     if is_hole != among_holes { continue }
@@ -84,6 +107,8 @@ fn pick_places(lace: Lace, among_holes: Bool, count: Size, edit rng: random.Rng)
 
 // Whether each of the stitches that could hold this one is a hole. The needle isn't.
 fn holes_above(lace: Lace, at: Stitch) -> List<Bool> {
+  require at < lace.holes.size
+
   if at < lace.width { return [false] }
   column = at % lace.width
   first = at - column - lace.width
@@ -123,6 +148,14 @@ fn Join.holders(self, above: Stitch) -> List<Stitch> {
 // The left part of a row, which ends with the threads `last`.
 data Draft { holders: List<List<Stitch>>, last: Slant, cost: Int }
 
+// The draft has the stitches from `first` up to `end`, and no thread leans out at the left edge.
+spec fn ends_before(draft: Draft, width: Width, first: Stitch, end: Int) -> Bool {
+  draft.holders.size == end - first
+    and are_in_reach(draft.holders, width, first)
+    and (end > first or draft.last == :gap)
+    and -100 * (end - first) <= draft.cost <= 100 * (end - first)  // So it can't overflow.
+}
+
 // Returns the holders of the row that starts at `first`. It works from left to right, and keeps
 // the cheapest draft that ends with each kind of slant.
 fn lay_row(
@@ -131,13 +164,31 @@ fn lay_row(
   first: Stitch,
   edit rng: random.Rng,
 ) -> List<List<Stitch>>? {
+  require is_let_go.size == lace.holes.size,
+    first % lace.width == 0,
+    lace.width <= first <= lace.holes.size - lace.width
+  claim if result is some(row) {
+    row.size == lace.width and are_in_reach(row, lace.width, first)
+  }
+
   var drafts: List<Draft> = [Draft { holders: [], last: :gap, cost: 0 }]
   for at in first..first + lace.width {
+    invariant every draft in drafts { ends_before(draft, lace.width, first, at) }
+
+    prove at % lace.width == at - first
     var longer = List<Draft>()
     for slant in Slant.all {
+      invariant every draft in longer { ends_before(draft, lace.width, first, at + 1) }
+
       if slant != :gap and at + 1 == first + lace.width { continue }
       cost = if slant == :gap { 0 } else { slant.least_cost + rng.below(cost_spread) }
       choices = drafts.flat_map(draft => draft.extensions(lace, at, is_let_go[at], slant))
+      prove every draft in choices {
+        draft.holders.size == at + 1 - first
+          and are_in_reach(draft.holders, lace.width, first)
+          and -100 * (at - first) <= draft.cost <= 100 * (at - first) + cost_of_a_bend
+      }
+
       if choices.min_by(draft => draft.cost) is some(best) {
         longer.push(Draft { ..best, cost: best.cost + cost })
       }
@@ -152,6 +203,16 @@ fn lay_row(
 
 // Every way to add the stitch `at`, with `slant` on its right.
 fn Draft.extensions(self, lace: Lace, at: Stitch, is_let_go: Bool, slant: Slant) -> List<Draft> {
+  spec column = at % lace.width
+  proved require lace.width <= at < lace.holes.size
+    and ends_before(self, lace.width, at - column, at)
+  proved require slant == :gap or column + 1 < lace.width
+  claim every draft in result {
+    draft.holders.size == column + 1
+      and are_in_reach(draft.holders, lace.width, at - column)
+      and @cost <= draft.cost <= @cost + cost_of_a_bend
+  }
+
   var drafts = List<Draft>()
   for is_upright in [true, false] {
     join = Join { before: @last, is_upright, after: slant }
