@@ -1,7 +1,9 @@
 // The conversation with the player: a line comes in, and lines go out.
+import ./chart { Marks }
 import ./command { Command, parse }
-import ./game { Game, Move, Refusal }
+import ./game { Game, Move, Refusal, is_allowed, is_made }
 import ./hint { hint_for }
+import ./knit { suits }
 import ./patterns { Pattern }
 import ./picture {
   compact, game_looks, lace_looks, on_a_sweater, side_by_side, titled, with_threads,
@@ -52,8 +54,63 @@ pub type Session {
   made: List<Pattern> = [],
   pub readonly is_over: Bool = false,
 }
+  // The game is on the chart for this pattern and seed, and its target is the pattern's lace.
+  claim @game.puzzle == @pattern.puzzle(@seed)
+  claim suits(@game.puzzle, @pattern.design())
+  claim @made.all_distinct(pattern => pattern)
+  // A pattern is only marked as made while its lace is matched exactly, and it then stays marked.
+  claim every method {
+    @made == old @made or (@game.is_won() and @made == old @made + [@pattern])
+  }
+
+// The session has just started this pattern, with nothing placed and nothing to undo.
+spec fn is_fresh(session: Session, pattern: Pattern, seed: Int) -> Bool {
+  session.pattern == pattern
+    and session.seed == seed
+    and not session.is_over
+    and session.game.marks == Marks {}
+    and session.game.past.is_empty()
+}
+
+spec fn is_on_the_same_chart(before: Session, after: Session) -> Bool {
+  after.pattern == before.pattern
+    and after.seed == before.seed
+    and after.game.puzzle == before.game.puzzle
+    and after.is_over == before.is_over
+}
+
+// Whether the game accepts a command.
+spec fn accepts(game: Game, command: Command) -> Bool {
+  match command {
+    :move(move) => is_allowed(game, move)
+    :undo => not game.past.is_empty()
+    else => true
+  }
+}
+
+// All that a command does, once it's accepted.
+spec fn is_obeyed(command: Command, before: Session, after: Session) -> Bool {
+  match command {
+    :move(move) => is_on_the_same_chart(before, after)
+      and is_made(move, before.game.marks, after.game.marks)
+      and after.game.past == before.game.past + [before.game.marks]
+      and (after.made.has(after.pattern) or not after.game.is_won())
+    :undo => is_on_the_same_chart(before, after)
+      and before.game.past == after.game.past + [after.game.marks]
+    :hint | :show | :list_patterns | :help => after == before
+    :choose(pattern) => is_fresh(after, pattern, before.seed)
+    :next_pattern => match Pattern.all.get(Int(before.pattern) + 1) {
+      some(next) => is_fresh(after, next, before.seed)
+      none => is_fresh(after, Pattern.all[0], before.seed +% 1)
+    }
+    :reknit => is_fresh(after, before.pattern, before.seed +% 1)
+    :quit => after.is_over and after.game == before.game
+  }
+}
 
 pub fn Session.new(pattern: Pattern, seed: Int) -> Session {
+  claim is_fresh(result, pattern, seed) and result.made.is_empty()
+
   Session { pattern, seed, game: Game(pattern.puzzle(seed)) }
 }
 
@@ -107,11 +164,22 @@ fn Session.status(self) -> Text {
 
 // Returns the reply, which is one or more lines with no line break at the end.
 pub fn Session.respond(edit self, line: Str) -> Text {
+  spec chart = (old @game).puzzle.chart
+
+  // A mistyped line or a refusal changes nothing, and any other line does just what it says.
+  claim if parse(line, chart) fails _ { self == old self }
+  claim if parse(line, chart) returns command {
+    if accepts(old @game, command) { is_obeyed(command, old self, self) } else { self == old self }
+  }
+
   command = parse(line, @game.puzzle.chart) catch mistake { return mistake.message }
   @obey(command) catch refusal { @explain(refusal) }
 }
 
 fn Session.obey(edit self, command: Command) -> Text {
+  claim succeeds == accepts(old @game, command)
+  claim if succeeds { is_obeyed(command, old self, self) } else { self == old self }
+
   match command {
     :move(move) => @play(move)
     :undo => {
@@ -133,6 +201,9 @@ fn Session.obey(edit self, command: Command) -> Text {
 }
 
 fn Session.play(edit self, move: Move) -> Text {
+  claim succeeds == is_allowed(old @game, move)
+  claim if succeeds { is_obeyed(:move(move), old self, self) } else { self == old self }
+
   before = @game.open()
   @game.play(move)
   if @game.is_won() { @made.push_unique(@pattern) }
