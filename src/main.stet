@@ -16,9 +16,21 @@ Options is cli.Cli { pattern as "PATTERN" }
 
 const fresh_seeds = 100_000  // A seed that we pick is short enough to type.
 
-fn print_reply(reply: Str) { Console.print("\n{reply}\n") }
+fn print_reply(reply: Str) {
+  claim io.printed() == "\n{reply}\n\n".bytes
+
+  Console.print("\n{reply}\n")
+}
 
 fn play(edit session: Session) {
+  // Each line that's read goes to the session, and its reply is printed as it is.
+  claim before Session.respond(_, typed) {
+    last io.Reader.read_line returned some(line) and typed == line.utf8_lossy()
+  }
+
+  claim after io.Reader.read_line returned some(_) { Session.respond called }
+  claim after Session.respond returned reply { print_reply(reply) called }
+
   Console.print(welcome)
   print_reply(session.board())
   var input = io.stdin()

@@ -140,6 +140,8 @@ fn Session.pattern_list(self) -> Text {
 
 // The chart and the target, and what the player has left.
 pub fn Session.board(self) -> Text {
+  claim result.ends_with(@status())
+
   chart = @game.puzzle.chart
   sweater = titled("Chart", with_threads(chart, game_looks(@game)))
   target = titled("Target", compact(chart, lace_looks(@game.puzzle.target)))
@@ -151,6 +153,17 @@ pub fn Session.board(self) -> Text {
 }
 
 fn Session.status(self) -> Text {
+  spec allowed = @game.puzzle.solution
+
+  // A win is announced exactly when the holes match the target.
+  claim if @game.is_won() {
+    result.starts_with("That's the {@pattern.name}, stitch for stitch!\n")
+  } else {
+    result.starts_with(
+      "Pins left: {allowed.pins.size - @game.marks.pins.size} of {allowed.pins.size}. Snags left: {allowed.snags.size - @game.marks.snags.size} of {allowed.snags.size}."
+    )
+  }
+
   if @game.is_won() {
     ending = if @made.size == Pattern.all.size { "You've made every pattern! " } else { "" }
     return "That's the {@pattern.name}, stitch for stitch!\n{ending}Type next, reknit or patterns."
@@ -172,6 +185,13 @@ pub fn Session.respond(edit self, line: Str) -> Text {
     if accepts(old @game, command) { is_obeyed(command, old self, self) } else { self == old self }
   }
 
+  // The reply to a move, an undo or a look at the chart ends by saying how the game now stands.
+  claim if parse(line, chart) returns command {
+    if command is :move(_) | :undo | :show and accepts(old @game, command) {
+      result.ends_with(@status())
+    }
+  }
+
   command = parse(line, @game.puzzle.chart) catch mistake { return mistake.message }
   @obey(command) catch refusal { @explain(refusal) }
 }
@@ -179,6 +199,7 @@ pub fn Session.respond(edit self, line: Str) -> Text {
 fn Session.obey(edit self, command: Command) -> Text {
   claim succeeds == accepts(old @game, command)
   claim if succeeds { is_obeyed(command, old self, self) } else { self == old self }
+  claim if succeeds and command is :move(_) | :undo | :show { result.ends_with(@status()) }
 
   match command {
     :move(move) => @play(move)
@@ -203,6 +224,10 @@ fn Session.obey(edit self, command: Command) -> Text {
 fn Session.play(edit self, move: Move) -> Text {
   claim succeeds == is_allowed(old @game, move)
   claim if succeeds { is_obeyed(:move(move), old self, self) } else { self == old self }
+  claim if succeeds { result.ends_with(@status()) }
+
+  // The finished sweater is shown only for a win.
+  claim before on_a_sweater(_, open) { open == (old @game).puzzle.target }
 
   before = @game.open()
   @game.play(move)
@@ -220,6 +245,8 @@ fn Session.play(edit self, move: Move) -> Text {
 }
 
 fn Session.advice(self) -> Text {
+  claim (result == "The lace is finished.") == @game.is_won()
+
   chart = @game.puzzle.chart
   match hint_for(@game) {
     :undo(at) => "Something has gone wrong at {chart.name(at)}. Try: undo"
@@ -245,4 +272,8 @@ fn Session.explain(self, refusal: Refusal) -> Text {
   }
 }
 
-fn paragraphs(parts: [Text]) -> Text { parts.join("\n\n") }
+fn paragraphs(parts: [Text]) -> Text {
+  claim if parts.last() is some(last) { result.ends_with(last) }
+
+  parts.join("\n\n")
+}
