@@ -56,6 +56,14 @@ fn parse_pattern(choice: Str) -> Pattern {
 
 // A stitch that's named twice counts once.
 fn parse_stitches(verb: Str, names: [Text], chart: Chart) -> Stitches {
+  claim succeeds
+    == (not names.is_empty() and names.all(name => parse_stitch(name, chart) is not none))
+  claim if succeeds {
+    every at: Stitch {
+      result.has(at) == names.any(name => parse_stitch(name, chart) == at)
+    }
+  }
+
   if names.is_empty() {
     fail Mistake { message: "Say which stitches, as in: {verb} c2" }
   }
@@ -75,11 +83,25 @@ fn parse_stitches(verb: Str, names: [Text], chart: Chart) -> Stitches {
 fn parse_stitch(name: Str, chart: Chart) -> Stitch? {
   claim if result is some(at) { at < chart.holders.size }
 
+  // The letter is the stitch's column, and the number is its row.
+  claim if result is some(at) {
+    name.get(0) is some(letter)
+      and letter == 'a' + at % chart.width
+      and name.bytes[1..].parse_digits(10) is some(row)
+      and row == at / chart.width + 1
+  }
+
   column = Int(try name.get(0)) - 'a'
   if not (0 <= column < chart.width) { return none }
   row = try name[1..].parse_digits(10)
   if not (1 <= row <= chart.rows()) { return none }
   (Int(row) - 1) * chart.width + column
+}
+
+// Every stitch can be typed by the name that's printed for it.
+pub proof fn a_name_reads_back(chart: Chart, at: Stitch) {
+  require at < chart.holders.size
+  claim parse_stitch(chart.name(at), chart) == at
 }
 
 fn last_name(chart: Chart) -> Text { "{column_letter(chart.width - 1)}{chart.rows()}" }

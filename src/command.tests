@@ -41,3 +41,28 @@ test "no line crashes the reader" (verb: Text, name: Text) {
   _ = complaint(verb)
   _ = complaint("pin {name}")
 }
+
+test "each word and its short form give their own command" {
+  cases: List<(Text, Command)> = [
+    ("pin a2", :move(:pin([3]))),
+    ("p a2", :move(:pin([3]))),
+    ("unpin a2 a2", :move(:unpin([3]))),
+    ("snag a2 A2 a02", :move(:snag([3]))),
+    ("reset", :move(:reset)),
+    ("undo", :undo),
+    ("hint", :hint),
+    ("show", :show),
+    ("patterns", :list_patterns),
+    ("next", :next_pattern),
+    ("reknit", :reknit),
+    ("help", :help),
+    ("?", :help),
+    ("quit", :quit),
+    ("q", :quit),
+  ]
+
+  for (line, command) in cases {
+    expect parse(line, swatch()) == command
+    expect complaint("{line} now") != "none"
+  }
+}
