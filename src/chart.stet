@@ -36,7 +36,11 @@ pub data Chart { width: Width, holders: List<List<Stitch>> }
 
 pub fn Chart.rows(self) -> Size { @holders.size / @width }
 
-pub fn column_letter(column: Int) -> Char { Char(u8('a' + column)) }
+pub fn column_letter(column: Int) -> Char {
+  require 0 <= column < 26
+
+  Char(u8('a' + column))
+}
 
 // A stitch is named by its column and its row, as in c4. The top left one is a1.
 pub fn Chart.name(self, at: Stitch) -> Text { "{column_letter(at % @width)}{at / @width + 1}" }

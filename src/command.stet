@@ -20,6 +20,10 @@ pub type Command =
 pub data Mistake { message: Text }
 
 pub fn parse(line: Str, chart: Chart) -> Command {
+  claim if succeeds and result is :move(:pin(stitches) | :unpin(stitches) | :snag(stitches)) {
+    every at in stitches { at < chart.holders.size }
+  }
+
   words = line.lower_ascii().replace(",", " ").words().map(word => "{word}")
   verb = words.first() else return :show
   rest = words[1..]

@@ -40,6 +40,8 @@ fn play(edit session: Session) {
 }
 
 fn main() -> u8 {
+  claim never panics
+
   options = cli.read<Options>("lace") catch e { return cli.report(e) }
   var session = Session(options.pattern, options.seed else Random.below(fresh_seeds))
   play(edit session) catch e { return io.report(2, "lace: {e}") }

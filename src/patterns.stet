@@ -29,6 +29,8 @@ pub fn Pattern.design(self) -> read Design { designs[Int(self)] }
 // The knitter's attempts suit the hardest of these about one time in twenty, so no seed is known
 // to need the spare.
 pub fn Pattern.puzzle(self, seed: Int, attempts: Size = max_attempts) -> Puzzle {
+  claim never panics
+  claim terminates
   claim suits(result, @design())
   claim result.pins_allowed() == @pins and result.snags_allowed() == @snags
 

@@ -91,6 +91,8 @@ proof fn evenly_spaced(symbols: [[u8]], spacing: [u8]) {
 
 // The threads between the stitch above `at` and the next one, and the two stitches below them.
 fn slant_symbol(chart: Chart, at: Stitch) -> Str {
+  require chart.width <= at < chart.holders.size - 1
+
   above = Stitch(at - chart.width)
   match (chart.holders[at + 1].has(above), chart.holders[at].has(above + 1)) {
     (true, true) => "X"
@@ -190,6 +192,8 @@ const sleeves: List<(Text, Text)> = [
 
 // Draws the lace on the front of a sweater.
 pub fn on_a_sweater(chart: Chart, open: [Bool]) -> List<Text> {
+  require open.size == chart.holders.size
+
   shoulder = "_".repeat(chart.width)
   slope = " ".repeat(chart.width)
   var lines: List<Text> = ["    {shoulder}     {shoulder}", "   /{slope}\\___/{slope}\\"]

@@ -178,6 +178,8 @@ fn Session.status(self) -> Text {
 // Returns the reply, which is one or more lines with no line break at the end.
 pub fn Session.respond(edit self, line: Str) -> Text {
   spec chart = (old @game).puzzle.chart
+  claim never panics
+  claim terminates
 
   // A mistyped line or a refusal changes nothing, and any other line does just what it says.
   claim if parse(line, chart) fails _ { self == old self }
