@@ -119,3 +119,66 @@ test "each hint ends with a command to type" {
   expect typed == ["undo", "unpin a1", "pin e5", "snag c1"]
   expect session.respond("hint") == "The lace is finished."
 }
+
+type Verb = pin | unpin | snag | undo | reset
+
+// A step names a stitch of the solution if `is_right`, since a drawn one is nearly always wrong.
+data Step { verb: Verb, is_right: Bool, choice: u8 }
+
+type Steps = List<Step> where it.size <= 12
+
+fn Session.line_for(self, step: Step) -> Text {
+  puzzle = @game.puzzle
+  if step.verb is :undo | :reset { return step.verb.name }
+  right = if step.verb == :snag { puzzle.solution.snags } else { puzzle.solution.pins }
+  at = if step.is_right {
+    right[step.choice % right.size]
+  } else {
+    step.choice % puzzle.target.size
+  }
+
+  "{step.verb.name} {puzzle.chart.name(at)}"
+}
+
+test "typing what the hints say wins a pattern from any position" (
+  pattern: Pattern,
+  seed: Int,
+  steps: Steps,
+) {
+  var session = Session(pattern, seed)
+  for step in steps { _ = session.respond(session.line_for(step)) }
+
+  // Each step may have to be taken back, and then each mark made.
+  for _ in 0..steps.size + pattern.pins + pattern.snags {
+    (advice, some(command)) = session.respond("hint").cut_text("Try: ") else break
+    if command.cut(' ') is (_, some(name)) and not command.starts_with("unpin") {
+      expect advice.contains(" {name} ")
+    }
+
+    before = copy session
+    _ = session.respond(command)
+    expect session != before
+  }
+
+  expect session.respond("hint") == "The lace is finished."
+  expect session.respond("show").contains("That's the {pattern.name}") and session.made == [pattern]
+}
+
+test "a miss isn't marked as made, and a win is marked once" {
+  var session = raindrop()
+  _ = session.respond("snag c1")
+  expect not session.respond("patterns").contains("made")
+
+  _ = session.respond("undo")
+  _ = type_the_solution(edit session)
+  expect not session.respond("undo").contains("That's")
+  expect session.respond("snag c1").contains("That's")
+  expect session.respond("patterns").count("made") == 1
+}
+
+test "the welcome, the help and the list of patterns fit in 80 columns" {
+  var session = raindrop()
+  for text in [copy welcome, session.respond("help"), session.respond("patterns")] {
+    expect text.lines().all(line => line.size <= 80)
+  }
+}
