@@ -104,6 +104,7 @@ fn follow_a_hint(edit game: Game) {
   claim stages_left(game) <= stages_left(old game)
   claim stages_left(game) < stages_left(old game) or steps_left(game) < steps_left(old game)
 
+  // There's no extra hole, so the stitch that a hint says to snag is still whole.
   proof staying_on_course_wins(game)
   match hint_for(game) {
     :undo(_) => game.undo()

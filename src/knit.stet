@@ -75,6 +75,8 @@ fn propose_chart(design: Design, edit rng: random.Rng) -> Chart? {
   var holders = List.filled(lace.width, List<Stitch>())
   for first in lace.width..lace.holes.size by lace.width {
     invariant holders.size == first and first % lace.width == 0
+
+    // This is what a Chart asks of its threads.
     invariant are_in_reach(holders, lace.width, 0)
 
     holders.append(try lay_row(lace, is_let_go, first, edit rng))
@@ -175,11 +177,8 @@ fn lay_row(
   for at in first..first + lace.width {
     invariant every draft in drafts { ends_before(draft, lace.width, first, at) }
 
-    prove at % lace.width == at - first
     var longer = List<Draft>()
     for slant in Slant.all {
-      invariant every draft in longer { ends_before(draft, lace.width, first, at + 1) }
-
       if slant != :gap and at + 1 == first + lace.width { continue }
       cost = if slant == :gap { 0 } else { slant.least_cost + rng.below(cost_spread) }
       choices = drafts.flat_map(draft => draft.extensions(lace, at, is_let_go[at], slant))

@@ -62,6 +62,7 @@ pub proof fn the_allowance_is_the_fewest(puzzle: Puzzle, marks: Marks) {
   require puzzle.chart.unravel(marks) == puzzle.target
   claim marks.pins.size >= puzzle.pins_allowed() and marks.snags.size >= puzzle.snags_allowed()
 
+  // The marks include all of the solution's, so what's left is to count them.
   no_other_way_makes_the_target(puzzle, marks)
   pigeonhole(puzzle.solution.pins, at => at, marks.pins)
   pigeonhole(puzzle.solution.snags, at => at, marks.snags)
@@ -74,6 +75,7 @@ pub proof fn a_chart_has_one_solution(puzzle: Puzzle, marks: Marks) {
   claim every at: Stitch { marks.pins.has(at) == puzzle.solution.pins.has(at) }
   claim every at: Stitch { marks.snags.has(at) == puzzle.solution.snags.has(at) }
 
+  // The marks include all of the solution's, so what's left is to count them.
   no_other_way_makes_the_target(puzzle, marks)
   pigeonhole(puzzle.solution.pins, at => at, marks.pins)
   pigeonhole(puzzle.solution.snags, at => at, marks.snags)

@@ -130,8 +130,6 @@ pub fn run(game: Game, before: [Bool]) -> List<Text> {
   stories = List.filled_by(chart.rows(), row => row_story(game, before, after, row))
   prove every at, is_open in after {
     if is_open and not before[at] { not stories[at / chart.width].is_empty() }
-  } by {
-    prove has_happened(game, before, at, :snagged) or has_happened(game, before, at, :lets_go)
   }
 
   first = stories.find_where(story => not story.is_empty()) else return []
@@ -139,7 +137,6 @@ pub fn run(game: Game, before: [Bool]) -> List<Text> {
 
   spec told = stories[first][0]
   prove has_happened(game, before, told.stitches[0], told.event)
-  prove any at, is_open in after { is_open and not before[at] }
 
   picture = compact(chart, game_looks(game))
   var lines: List<Text> = [picture[0]]
