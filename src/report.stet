@@ -170,9 +170,11 @@ spec fn stitch_count(game: Game, is_open: Bool, is_wanted: Bool) -> Int {
 }
 
 pub fn comparison(game: Game) -> List<Text> {
+  spec matched = stitch_count(game, true, true)
+  spec lacking = stitch_count(game, false, true)
+  spec unwanted = stitch_count(game, true, false)
   claim result.last() is some(line)
-    and line
-      == "Holes: {stitch_count(game, true, true)} right (O), {stitch_count(game, false, true)} missing (-), {stitch_count(game, true, false)} extra (+)."
+    and line == "Holes: {matched} right (O), {lacking} missing (-), {unwanted} extra (+)."
 
   chart = game.puzzle.chart
   target = game.puzzle.target

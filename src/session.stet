@@ -54,8 +54,7 @@ pub type Session {
   made: List<Pattern> = [],
   pub readonly is_over: Bool = false,
 }
-  // The game is on the chart for this pattern and seed, and its target is the pattern's lace.
-  claim @game.puzzle == @pattern.puzzle(@seed)
+  // The game's target is the lace of the pattern that it's named for.
   claim suits(@game.puzzle, @pattern.design())
   claim @made.all_distinct(pattern => pattern)
   // A pattern is only marked as made while its lace is matched exactly, and it then stays marked.
@@ -68,6 +67,7 @@ spec fn is_fresh(session: Session, pattern: Pattern, seed: Int) -> Bool {
   session.pattern == pattern
     and session.seed == seed
     and not session.is_over
+    and session.game.puzzle == pattern.puzzle(seed)
     and session.game.marks == Marks {}
     and session.game.past.is_empty()
 }
@@ -153,15 +153,15 @@ pub fn Session.board(self) -> Text {
 }
 
 fn Session.status(self) -> Text {
-  spec allowed = @game.puzzle.solution
+  spec solution = @game.puzzle.solution
+  spec pin_count = "{solution.pins.size - @game.marks.pins.size} of {solution.pins.size}"
+  spec snag_count = "{solution.snags.size - @game.marks.snags.size} of {solution.snags.size}"
 
   // A win is announced exactly when the holes match the target.
   claim if @game.is_won() {
     result.starts_with("That's the {@pattern.name}, stitch for stitch!\n")
   } else {
-    result.starts_with(
-      "Pins left: {allowed.pins.size - @game.marks.pins.size} of {allowed.pins.size}. Snags left: {allowed.snags.size - @game.marks.snags.size} of {allowed.snags.size}."
-    )
+    result.starts_with("Pins left: {pin_count}. Snags left: {snag_count}.")
   }
 
   if @game.is_won() {
