@@ -18,6 +18,7 @@
 
 ## Other rules
 - The pins and snags allowed are the fewest that make the target, so a chart has one solution.
+- A thread goes down one row, and over at most one column.
 - Any stitch can be snagged or pinned, in any row, unless it's already a hole or has a pin in it.
 - A run starts as soon as its snag is made, so a pin has to be there first.
 - Pulling out a pin lets go the run that it held, so one pin can't do the work of two.
@@ -28,7 +29,7 @@
 - A reset can be undone. Starting a pattern or a new chart can't, and clears the moves to undo.
 - Following the hints wins from any position, and they cost nothing.
 - A pattern and a seed always give the same chart. `reknit` adds one to the seed, and so does `next`
-  after the last pattern, which goes back to the first.
+  after the last pattern, which goes back to the first. Two seeds may happen to give the same chart.
 - If the knitter finds no chart for a seed, the pattern is played on seed 0's, which the build knits.
 - Every pattern is open from the start. Those that were made are marked until the program ends, and
   nothing is saved.

@@ -41,16 +41,53 @@ Type `snag c1`, and the run splits three ways, but one branch slips through the 
 | `help`, `quit` | Explains the game, or ends it |
 
 ## What's proved
-These hold for every chart and target, in each call that returns:
+These hold for every target, on every chart of up to 26 columns and 99 rows whose threads each go
+down one row and over at most one column. No other chart can be made.
+
+**The puzzle**
 - A stitch is open exactly when it has no pin, and is snagged or has lost everything that held it.
   Nothing opens above the highest snag.
 - The game is won exactly when the open stitches match the target.
-- Every target can be made with the pins and snags allowed, by moves that the game accepts.
-- You never have more pins or snags in the sweater than are allowed.
+- Every target can be made with the pins and snags allowed, by moves that the game accepts. It can't
+  be made with fewer of either, and only one choice of stitches makes it within the allowance.
+- From any position, a player who makes the move that each hint suggests is never refused, and wins.
+
+**Moves**
+- A pin or a snag is accepted exactly when its stitches are whole and unpinned, and you have enough
+  left. An unpin needs a pin in each of its stitches, and a reset needs something to take back. The
+  reason that the game finds for a refusal is true.
+- A pin, a snag or an unpin changes the marks on the stitches that it names, and no others. A reset
+  clears them all. No stitch has two marks, and you never have more than are allowed.
+- A hole closes only by an undo or a reset, until you start another chart. A pin opens nothing.
 - A refused move changes nothing, and undoing a move gives back the game exactly as it was.
+
+**The conversation**
+- Each line that's read is answered, and the answer is printed. No argument or line crashes the
+  program, so long as it has memory and can write its output.
+- A mistyped line, a refusal, `hint`, `show`, `patterns` and `help` change nothing. `play`, `next`
+  and `reknit` start a plain sweater, with that pattern's lace as its target.
+- A stitch's printed name is read as that stitch, and a list of names as just those stitches.
+- The reply to a move that's made, an undo or `show` ends by announcing a win if the holes match the
+  target, and otherwise with how many pins and snags are left. A pattern is marked as made exactly
+  when a move has matched it.
+
+**The pictures**
+- The picture of a chart shows every thread and no other, and has each stitch under its column's
+  letter, beside its row's number.
+- The stitches that are picked to be drawn as holes, snags and pins, or as missing and extra, are
+  the right ones. So are the comparison's three counts.
+- There's a run to tell exactly when a stitch came loose. Each row's story has just the stitches
+  that were snagged, let go, were saved by a pin or hung on by another thread.
 
 ## What's only tested or checked
 - That a chart takes just its pattern's number of pins and snags, and has a merge and a crossing, is
-  checked each time that one is knitted. That the knitter always finds such a chart is only tested.
-- Reading commands, the hints, and all that's printed are only tested. One test wins 1,800 charts
-  from nothing but the built program's output.
+  checked each time that one is knitted. If the knitter gives up, you get a spare chart that the
+  build knitted and checked. That no seed needs the spare is only tested, on a sample of seeds.
+- Splitting a line into words, and which word is which command, are only tested. So are reading the
+  book's drawings, the arguments and the exit codes.
+- The proofs stop at single pictures and stories. Putting them together into a reply is only tested:
+  which ones are shown, how they stand side by side, and that they fit in 80 columns. So are the
+  words of a run, a hint, a refusal and the list of patterns, and the drawing of the finished
+  sweater.
+- One test wins 1,800 charts from nothing but the built program's output. Another makes 18,000
+  random moves, and checks each reply against a separate model of the rules.
