@@ -107,6 +107,17 @@ test "reknit moves on to the next seed" {
   expect last.respond("reknit") == Session(:raindrop, Int.min_value()).board()
 }
 
+test "a new chart isn't the old one, even where the next seed knits that again" {
+  chart = Pattern.raindrop.puzzle(445).chart
+  expect Pattern.raindrop.puzzle(446).chart == chart
+
+  (pattern, line) = each((Pattern.raindrop, "reknit"), (Pattern.snowflake, "next"))
+  var session = Session(pattern, 445)
+  reply = session.respond(line)
+  expect session.game.puzzle.chart != chart
+  expect reply == Session(:raindrop, 447).board()
+}
+
 test "each hint ends with a command to type" {
   var session = raindrop(), typed = List<Text>()
   _ = session.respond("pin a1")
