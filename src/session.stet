@@ -102,8 +102,10 @@ spec fn is_obeyed(command: Command, before: Session, after: Session) -> Bool {
     :next_pattern => match Pattern.all.get(Int(before.pattern) + 1) {
       some(next) => is_fresh(after, next, before.seed)
       none => is_fresh(after, Pattern.all[0], before.seed +% 1)
+        and after.game.puzzle.chart != Pattern.all[0].puzzle(before.seed).chart
     }
     :reknit => is_fresh(after, before.pattern, before.seed +% 1)
+      and after.game.puzzle.chart != before.game.puzzle.chart
     :quit => after.is_over and after.game == before.game
   }
 }
