@@ -28,8 +28,9 @@
   goes on.
 - A reset can be undone. Starting a pattern or a new chart can't, and clears the moves to undo.
 - Following the hints wins from any position, and they cost nothing.
-- A pattern and a seed always give the same chart. `reknit` adds one to the seed, and so does `next`
-  after the last pattern, which goes back to the first. Two seeds may happen to give the same chart.
+- A pattern and a seed always give the same chart, and two seeds may happen to give the same one.
+  `reknit` moves on to the first later seed that changes the chart, and tries at most 100. After the
+  last pattern, `next` goes back to the first and reknits that.
 - If the knitter finds no chart for a seed, the pattern is played on seed 0's, which the build knits.
 - Every pattern is open from the start. Those that were made are marked until the program ends, and
   nothing is saved.

@@ -1,10 +1,10 @@
 // The conversation with the player: a line comes in, and lines go out.
-import ./chart { Marks }
+import ./chart { Chart, Marks }
 import ./command { Command, parse }
 import ./game { Game, Move, Refusal, is_allowed, is_made }
 import ./hint { hint_for }
 import ./knit { suits }
-import ./patterns { Pattern }
+import ./patterns { Pattern, is_stuck_on }
 import ./picture {
   compact, game_looks, lace_looks, on_a_sweater, side_by_side, titled, with_threads,
 }
@@ -72,6 +72,12 @@ spec fn is_fresh(session: Session, pattern: Pattern, seed: Int) -> Bool {
     and session.game.past.is_empty()
 }
 
+// The session has just started this pattern again, and the player hasn't got the old chart back.
+spec fn is_reknitted(session: Session, pattern: Pattern, old_seed: Int, old_chart: Chart) -> Bool {
+  is_fresh(session, pattern, pattern.next_seed(old_seed, old_chart))
+    and (session.game.puzzle.chart != old_chart or is_stuck_on(old_chart, pattern, old_seed))
+}
+
 spec fn is_on_the_same_chart(before: Session, after: Session) -> Bool {
   after.pattern == before.pattern
     and after.seed == before.seed
@@ -101,11 +107,10 @@ spec fn is_obeyed(command: Command, before: Session, after: Session) -> Bool {
     :choose(pattern) => is_fresh(after, pattern, before.seed)
     :next_pattern => match Pattern.all.get(Int(before.pattern) + 1) {
       some(next) => is_fresh(after, next, before.seed)
-      none => is_fresh(after, Pattern.all[0], before.seed +% 1)
-        and after.game.puzzle.chart != Pattern.all[0].puzzle(before.seed).chart
+      none =>
+        is_reknitted(after, Pattern.all[0], before.seed, Pattern.all[0].puzzle(before.seed).chart)
     }
-    :reknit => is_fresh(after, before.pattern, before.seed +% 1)
-      and after.game.puzzle.chart != before.game.puzzle.chart
+    :reknit => is_reknitted(after, before.pattern, before.seed, before.game.puzzle.chart)
     :quit => after.is_over and after.game == before.game
   }
 }
@@ -121,13 +126,11 @@ fn Session.start(edit self, pattern: Pattern, seed: Int) -> Text {
   @board()
 }
 
-// Seeds are only labels, so it does no harm to wrap after the largest.
-fn Session.next_seed(self) -> Int { @seed +% 1 }
-
 // After the last pattern, the book starts again on new charts.
 fn Session.start_next(edit self) -> Text {
   if Pattern.all.get(Int(@pattern) + 1) is some(next) { return @start(next, @seed) }
-  @start(Pattern.all[0], @next_seed())
+  first = Pattern.all[0]
+  @start(first, first.next_seed(@seed, unlike: first.puzzle(@seed).chart))
 }
 
 fn Session.pattern_list(self) -> Text {
@@ -216,7 +219,7 @@ fn Session.obey(edit self, command: Command) -> Text {
     :list_patterns => @pattern_list()
     :choose(pattern) => @start(pattern, @seed)
     :next_pattern => @start_next()
-    :reknit => @start(@pattern, @next_seed())
+    :reknit => @start(@pattern, @pattern.next_seed(@seed, unlike: @game.puzzle.chart))
     :help => help
     :quit => {
       @is_over = true
