@@ -43,8 +43,10 @@ test "a refused move is explained" {
   expect session.respond("undo") == "There's nothing to undo."
   expect session.respond("reset") == "There are no pins or snags to take back."
   expect session.respond("unpin a1") == "a1 has no pin in it."
-  expect session.respond("pin a1 a2") == "You have 1 pin left. Unpin or undo to get one back."
+  expect session.respond("pin a1 a2") == "You have 1 pin left, which is all that's allowed."
+  expect session.respond("snag a1 b1") == "You have 1 snag left, which is all that's allowed."
   _ = session.respond("pin a1")
+  expect session.respond("pin a2") == "You have 0 pins left. Unpin or undo to get one back."
   expect session.respond("snag a1") == "a1 has a pin in it."
   _ = session.respond("snag c1")
   expect session.respond("snag e1") == "You have 0 snags left. Undo to get one back."
