@@ -177,6 +177,50 @@ test "typing what the hints say wins a pattern from any position" (
   expect session.respond("show").contains("That's the {pattern.name}") and session.made == [pattern]
 }
 
+// Whether the game comes to meet `is_wanted` if the player keeps typing undo.
+fn undoing_leads_to(start: Session, is_wanted: fn(Game) -> Bool) -> Bool {
+  var session = copy start
+  while session.respond("undo") != "There's nothing to undo." {
+    if is_wanted(session.game) { return true }
+  }
+
+  false
+}
+
+// A move also names this many stitches in the top row, which can be more than any pattern allows.
+type Extra = Int where 0 <= it <= 7
+type WideSteps = List<(Step, Extra)> where it.size <= 12
+
+test "a reply that says to unpin or undo is right about what that gives back" (
+  pattern: Pattern,
+  steps: WideSteps,
+) {
+  var session = Session(pattern, 1)
+  for (step, extra) in steps {
+    chart = session.game.puzzle.chart
+    names = chart.names(List.filled_by(min(extra, chart.width), at => Size(at)))
+    line = session.line_for(step)
+    reply = session.respond(if step.verb is :undo | :reset { line } else { "{line} {names}" })
+
+    marks = session.game.marks
+    if reply.contains("Unpin") { expect not marks.pins.is_empty() }
+    if reply.contains("Undo is free") { expect undoing_leads_to(session, _ => true) }
+    if reply.contains("get one back") and step.verb == :pin {
+      expect undoing_leads_to(session, game => game.marks.pins.size < marks.pins.size)
+    }
+
+    if reply.contains("get one back") and step.verb == :snag {
+      expect undoing_leads_to(session, game => game.marks.snags.size < marks.snags.size)
+    }
+
+    if reply.contains("knit it back up") {
+      all_names = List.filled_by(chart.holders.size, at => chart.name(at))
+      hole = all_names.find(reply.cut(' ').0) else panic("no stitch is named")
+      expect undoing_leads_to(session, game => not game.open()[hole])
+    }
+  }
+}
+
 test "a miss isn't marked as made, and a win is marked once" {
   var session = raindrop()
   _ = session.respond("snag c1")
