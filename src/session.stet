@@ -1,5 +1,5 @@
 // The conversation with the player: a line comes in, and lines go out.
-import ./chart { Chart, Marks }
+import ./chart { Chart, Marks, Stitch }
 import ./command { Command, parse }
 import ./game { Game, Move, Refusal, is_allowed, is_made }
 import ./hint { hint_for }
@@ -271,12 +271,18 @@ fn Session.explain(self, refusal: Refusal) -> Text {
     :pinned(at) => "{chart.name(at)} has a pin in it."
     :not_pinned(at) => "{chart.name(at)} has no pin in it."
     :too_few_pins =>
-      "You have {@game.pins_left().with_noun("pin", "pins")} left. Unpin or undo to get one back."
+      shortage(@game.pins_left().with_noun("pin", "pins"), @game.marks.pins, "Unpin or undo")
     :too_few_snags =>
-      "You have {@game.snags_left().with_noun("snag", "snags")} left. Undo to get one back."
+      shortage(@game.snags_left().with_noun("snag", "snags"), @game.marks.snags, "Undo")
     :nothing_to_reset => "There are no pins or snags to take back."
     :nothing_to_undo => "There's nothing to undo."
   }
+}
+
+// Only a pin or a snag that's been placed can be got back.
+fn shortage(left: Str, placed: [Stitch], remedy: Str) -> Text {
+  if placed.is_empty() { return "You have {left} left, which is all that's allowed." }
+  "You have {left} left. {remedy} to get one back."
 }
 
 fn paragraphs(parts: [Text]) -> Text {

@@ -198,7 +198,7 @@ test "a reply that says to unpin or undo is right about what that gives back" (
   var session = Session(pattern, 1)
   for (step, extra) in steps {
     chart = session.game.puzzle.chart
-    names = chart.names(List.filled_by(min(extra, chart.width), at => Size(at)))
+    names = chart.names(List.filled_by(min(extra, chart.width), at => Stitch(at)))
     line = session.line_for(step)
     reply = session.respond(if step.verb is :undo | :reset { line } else { "{line} {names}" })
 
