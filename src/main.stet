@@ -31,6 +31,9 @@ fn play(edit session: Session) {
   claim after io.Reader.read_line returned some(_) { Session.respond called }
   claim after Session.respond returned reply { print_reply(reply) called }
 
+  // It goes on until the player quits or the input ends.
+  claim if succeeds { session.is_over or last io.Reader.read_line returned none }
+
   Console.print(welcome)
   print_reply(session.board())
   var input = io.stdin()
@@ -41,6 +44,7 @@ fn play(edit session: Session) {
 
 fn main() -> u8 {
   claim never panics
+  claim if result == 0 { play returned _ or cli.report called }
 
   options = cli.read<Options>("lace") catch e { return cli.report(e) }
   var session = Session(options.pattern, options.seed else Random.below(fresh_seeds))
