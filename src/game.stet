@@ -194,6 +194,7 @@ pub fn Game.undo(edit self) {
 
 // A player who places the solution's pins and then makes its snags is never refused, and wins.
 pub fn every_puzzle_can_be_won(puzzle: Puzzle) -> Bool {
+  claim never panics
   claim succeeds and result
 
   var game = Game(puzzle)

@@ -123,6 +123,7 @@ fn follow_a_hint(edit game: Game) {
 
 // From any position, a player who does what each hint says is never refused, and comes to a win.
 pub fn following_the_hints_wins(start: Game) -> Bool {
+  claim never panics
   claim terminates
   claim succeeds and result
 
