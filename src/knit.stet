@@ -24,7 +24,10 @@ pub spec fn suits(puzzle: Puzzle, design: Design) -> Bool {
 
 // Returns none if it finds no chart that suits the design. The same seed gives the same chart.
 pub fn knit(design: Design, seed: Int, attempts: Size = max_attempts) -> Puzzle? {
-  claim if result is some(puzzle) { suits(puzzle, design) }
+  claim if result is some(puzzle) {
+    suits(puzzle, design) and splits_merges_and_crosses(puzzle.chart)
+  }
+
   claim never panics
   claim terminates
 
@@ -33,12 +36,20 @@ pub fn knit(design: Design, seed: Int, attempts: Size = max_attempts) -> Puzzle?
     chart = propose_chart(design, edit rng) else continue
     puzzle = Puzzle(chart, design.lace.holes)
     is_as_designed = puzzle.pins_allowed() == design.pins and puzzle.snags_allowed() == design.snags
-    if is_as_designed and has_a_crossing(puzzle.chart) and has_a_merge(puzzle.chart) {
-      return puzzle
-    }
+    if is_as_designed and splits_merges_and_crosses(puzzle.chart) { return puzzle }
   }
 
   none
+}
+
+fn splits_merges_and_crosses(chart: Chart) -> Bool {
+  has_a_split(chart) and has_a_merge(chart) and has_a_crossing(chart)
+}
+
+// Some stitch holds two others.
+fn has_a_split(chart: Chart) -> Bool {
+  threads = chart.holders.flat_map(holders => holders)
+  threads.any(holder => threads.count(other => other == holder) > 1)
 }
 
 fn has_a_crossing(chart: Chart) -> Bool {
@@ -50,7 +61,6 @@ fn has_a_crossing(chart: Chart) -> Bool {
   false
 }
 
-// The rows are all as wide, and no thread ends, so a row with a merge has a split too.
 fn has_a_merge(chart: Chart) -> Bool { chart.holders.any(holders => holders.size > 1) }
 
 // The holders of the stitches from `first` on are all within a thread's reach.
