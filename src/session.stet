@@ -233,6 +233,13 @@ fn Session.play(edit self, move: Move) -> Text {
   claim if succeeds { is_obeyed(:move(move), old self, self) } else { self == old self }
   claim if succeeds { result.ends_with(@status()) }
 
+  // If a stitch comes loose, the reply starts with that run, and then has the comparison.
+  claim if succeeds {
+    story = report.run(@game, (old @game).open())
+    story.is_empty()
+      or result.starts_with("{story.join("\n")}\n\n{report.comparison(@game).join("\n")}\n\n")
+  }
+
   // The finished sweater is shown only for a win.
   claim before on_a_sweater(_, open) { open == (old @game).puzzle.target }
 
@@ -287,6 +294,15 @@ fn shortage(left: Str, placed: [Stitch], remedy: Str) -> Text {
 
 fn paragraphs(parts: [Text]) -> Text {
   claim if parts.last() is some(last) { result.ends_with(last) }
+  claim if parts is [first, second, _, ..] { result.starts_with("{first}\n\n{second}\n\n") }
 
+  proof if parts.size >= 3 { first_two_lead(parts) }
   parts.join("\n\n")
+}
+
+proof fn first_two_lead(parts: [Text]) {
+  require parts.size >= 3
+  claim parts.join("\n\n").starts_with("{parts[0]}\n\n{parts[1]}\n\n")
+
+  if parts.size > 3 { first_two_lead(parts[..parts.size - 1]) }
 }
