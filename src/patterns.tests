@@ -15,6 +15,14 @@ test "a drawing becomes the target" {
     and target.count(hole => hole) == 9
 }
 
+test "each pattern's target is its own drawing" {
+  pattern = each(Pattern.all)
+  puzzle = pattern.puzzle(1)
+  rows = puzzle.target.chunks(puzzle.chart.width)
+  drawn = rows.map(row => row.map(is_hole => if is_hole { "O" } else { "." }).join(" "))
+  expect drawn.join("\n") == pattern.drawing()
+}
+
 test "every pattern can be knitted and won" {
   pattern = each(Pattern.all)
   puzzle = pattern.puzzle(each(0..10))

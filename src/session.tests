@@ -109,6 +109,13 @@ test "reknit moves on to the next seed" {
   expect last.respond("reknit") == Session(:raindrop, Int.min_value()).board()
 }
 
+test "the title names the pattern and the seed that knit this chart again" {
+  var session = Session(:owl, -7)
+  expect session.board().lines()[0] == "Pattern 8 of 9: owl (seed -7)"
+  expect session.respond("reknit").lines()[0] == "Pattern 8 of 9: owl (seed -6)"
+  expect session.respond("next").lines()[0] == "Pattern 9 of 9: snowflake (seed -6)"
+}
+
 test "a new chart isn't the old one, even where the next seed knits that again" {
   chart = Pattern.raindrop.puzzle(445).chart
   expect Pattern.raindrop.puzzle(446).chart == chart
@@ -131,6 +138,13 @@ test "each hint ends with a command to type" {
 
   expect typed == ["undo", "unpin a1", "pin e5", "snag c1"]
   expect session.respond("hint") == "The lace is finished."
+}
+
+test "a hint to undo names the stitch that's wrong" {
+  (line, name) = each(("snag d2", "d2"), ("snag c1", "e5"))
+  var session = raindrop()
+  _ = session.respond(line)
+  expect session.respond("hint") == "Something has gone wrong at {name}. Try: undo"
 }
 
 type Verb = pin | unpin | snag | undo | reset

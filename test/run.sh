@@ -22,3 +22,18 @@ reset' | head -n 10000
 } | "$PROGRAM" > out
 [ "$(grep -c 'Pins left: 0 of 1' out)" = 1 ]
 [ "$(grep -c 'Pins left: 1 of 1' out)" = 2 ]
+
+# With no seed, the charts vary, and the seed that's printed knits the same one again.
+for _ in 1 2 3 4 5; do "$PROGRAM" owl < /dev/null | tee out | grep '(seed'; done > titles
+[ "$(sort -u titles | wc -l)" -gt 1 ]
+"$PROGRAM" owl --seed "$(sed -n 's/.*(seed \(.*\))$/\1/p' out)" < /dev/null | cmp - out
+
+# Input that can't be read is an error, and so is output that can't be written.
+code=0
+"$PROGRAM" < . > out 2> errors || code=$?
+[ "$code" = 2 ]
+grep -q '^lace: ' errors
+
+code=0
+"$PROGRAM" < /dev/null >&- 2> errors || code=$?
+[ "$code" = 101 ]
