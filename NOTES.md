@@ -35,5 +35,6 @@
 - Every pattern is open from the start. Those that were made are marked until the program ends, and
   nothing is saved.
 - The game ends with 0 at `quit` or at the end of the input, won or not. A wrong argument, or input
-  that can't be read, ends it with 2.
+  that can't be read, ends it with 2. Output that can't be written ends it with 101, or quietly with
+  141 if that's a closed pipe.
 - It prints whole lines, with no prompt. They fit in 80 columns, unless one quotes a long mistake.

@@ -62,10 +62,13 @@ down one row and over at most one column. No other chart can be made.
 - A refused move changes nothing, and undoing a move gives back the game exactly as it was.
 
 **The conversation**
-- Each line that's read is answered, and the answer is printed. No argument or line crashes the
-  program, so long as it has memory and can write its output.
+- Lines are read until you quit, or the input ends or can't be read. Each is answered, and the answer
+  is printed. No argument or line crashes the program, so long as it has memory and can write its
+  output.
 - A mistyped line, a refusal, `hint`, `show`, `patterns` and `help` change nothing. `play`, `next`
   and `reknit` start a plain sweater, with that pattern's lace as its target.
+- `reknit` changes the chart, unless the next hundred seeds all give that same one.
+- If a move sets off a run, its reply starts with that run, and then has the comparison.
 - A stitch's printed name is read as that stitch, and a list of names as just those stitches.
 - The reply to a move that's made, an undo or `show` ends by announcing a win if the holes match the
   target, and otherwise with how many pins and snags are left. A pattern is marked as made exactly
@@ -80,14 +83,15 @@ down one row and over at most one column. No other chart can be made.
   that were snagged, let go, were saved by a pin or hung on by another thread.
 
 ## What's only tested or checked
-- That a chart takes just its pattern's number of pins and snags, and has a merge and a crossing, is
-  checked each time that one is knitted. If the knitter gives up, you get a spare chart that the
-  build knitted and checked. That no seed needs the spare is only tested, on a sample of seeds.
+- That a chart takes just its pattern's number of pins and snags, and has a split, a merge and a
+  crossing, is checked each time that one is knitted. If the knitter gives up, you get a spare chart
+  that the build knitted and checked. That no seed needs the spare, and that `reknit` finds another
+  chart within its hundred seeds, are only tested, on a sample of seeds.
 - Splitting a line into words, and which word is which command, are only tested. So are reading the
   book's drawings, the arguments and the exit codes.
-- The proofs stop at single pictures and stories. Putting them together into a reply is only tested:
+- Putting single pictures and stories together into a board, a run or a comparison is only tested:
   which ones are shown, how they stand side by side, and that they fit in 80 columns. So are the
-  words of a run, a hint, a refusal and the list of patterns, and the drawing of the finished
-  sweater.
+  words of a title, a run, a hint, a refusal and the list of patterns, and the drawing of the
+  finished sweater.
 - One test wins 1,800 charts from nothing but the built program's output. Another makes 18,000
   random moves, and checks each reply against a separate model of the rules.
