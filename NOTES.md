@@ -1,11 +1,7 @@
 # Notes
 
 ## Open questions
-- SPEC.md says that a stitch comes loose *only if* it is snagged or everything holding it has let go.
-  We take that as *exactly when*, unless it's pinned. The top row hangs from the needle, which never
-  lets go, so a stitch there comes loose only by a snag.
-- SPEC.md doesn't say who chooses the lace. Here the player picks it from a book of patterns, and the
-  program knits a chart for it.
+None.
 
 ## Rules that must always hold
 1. A stitch comes loose exactly when it is snagged or everything holding it has let go.
@@ -15,8 +11,14 @@
 5. I can never use more pins or snags than are allowed, and a refused move costs me nothing.
 6. Undo is free: it gives back the sweater, the pins and the snags just as they were.
 7. What's printed is true: the chart shows what holds what, and the run shows what came loose.
+8. A puzzle that I save loads back with the same chart, target, pins and snags allowed, and saving
+   never overwrites a file.
+9. Every lace that loads is my target exactly as drawn, and can be made with the pins and snags
+   allowed.
+10. A refused load or save costs me nothing.
 
 ## Other rules
+- The top row hangs from the needle, which never lets go, so only a snag drops a stitch there.
 - The pins and snags allowed are the fewest that make the target, so a chart has one solution.
 - A thread goes down one row, and over at most one column.
 - Any stitch can be snagged or pinned, in any row, unless it's already a hole or has a pin in it.
@@ -31,10 +33,17 @@
 - A pattern and a seed always give the same chart, and two seeds may happen to give the same one.
   `reknit` moves on to the first later seed that changes the chart, and tries at most 100. After the
   last pattern, `next` goes back to the first and reknits that.
-- If the knitter finds no chart for a seed, the pattern is played on seed 0's, which the build knits.
-- Every pattern is open from the start. Those that were made are marked until the program ends, and
-  nothing is saved.
-- The game ends with 0 at `quit` or at the end of the input, won or not. A wrong argument, or input
-  that can't be read, ends it with 2. Output that can't be written ends it with 101, or quietly with
-  141 if that's a closed pipe.
+- If the knitter finds no chart for a seed, one of the book's nine is played on seed 0's, which the
+  build knits.
+- Every pattern is open from the start. Those that were made are marked until the program ends, or
+  until their name is loaded again. Marks and moves are never saved.
+- No drawing is refused as too hard. Its chart splits, merges and crosses, and lets the run do the
+  work: a drawing of one of the book's laces takes at least one pin, and no more snags than there.
+- Only `load` reads a file. `play` and `next` start a loaded lace as it was read.
+- A bad file is refused for its size first, then for its first wrong line, and last for having too
+  few rows or no hole. The first row sets the width. A 21st row is a wrong line, and so is a line of
+  threads with no row below it.
+- The game ends with 0 at `quit` or at the end of the input, won or not. A wrong argument, a PATTERN
+  that's refused, or input that can't be read, ends it with 2. Output that can't be written ends it
+  with 101, or quietly with 141 if that's a closed pipe.
 - It prints whole lines, with no prompt. They fit in 80 columns, unless one quotes a long mistake.
