@@ -103,15 +103,20 @@ fn row_story(game: Game, before: [Bool], after: [Bool], row: Int) -> List<Clause
 const screen_width = 80
 
 // Puts the clauses beside a row's picture, and carries those that don't fit over to the next line.
+// One that's too long for any line is broken between its words.
 fn captioned(picture: Str, clauses: [Text]) -> List<Text> {
   var lines = List<Text>(), line = "{picture}  "
   for index, clause in clauses {
-    piece = if index + 1 < clauses.size { " {clause}," } else { " {clause}" }
-    if line.size + piece.size > screen_width {
-      lines.push(replace(edit line, " ".repeat(picture.size + 2)))
-    }
+    whole = if index + 1 < clauses.size { " {clause}," } else { " {clause}" }
+    is_too_long = picture.size + 2 + whole.size > screen_width
+    pieces: List<Text> = if is_too_long { whole.words().map(word => " {word}") } else { [whole] }
+    for piece in pieces {
+      if line.size + piece.size > screen_width {
+        lines.push(replace(edit line, " ".repeat(picture.size + 2)))
+      }
 
-    line.add(piece)
+      line.add(piece)
+    }
   }
 
   lines.push(line.trim_end())

@@ -38,6 +38,14 @@ test "a busy row's story goes on in the next line" {
   expect captioned(picture, []) == [picture]
 }
 
+test "a clause that's too long for any line is broken between its words" {
+  picture = "10  @ @ @ @ @ @ @ @ @ @ @"
+  expect captioned(picture, ["a10 b10 c10 d10 e10 f10 g10 h10 i10 j10 k10 are snagged"]) == [
+    "10  @ @ @ @ @ @ @ @ @ @ @   a10 b10 c10 d10 e10 f10 g10 h10 i10 j10 k10 are",
+    "                            snagged",
+  ]
+}
+
 test "the comparison marks each hole that's missing or extra" {
   var game = sample_game()
   game.play(:snag([0]))
