@@ -34,6 +34,26 @@ pub data Chart { width: Width, holders: List<List<Stitch>> }
       every holder in holders[at] { holder < at and is_in_reach(width, holder, at) }
     }
 
+// The threads that come down to a stitch: from its left, from straight above and from its right.
+pub data Threads { left: Bool = false, upright: Bool = false, right: Bool = false }
+
+// No thread comes from above the top row, or from beyond an edge.
+fn Threads.holders(self, width: Width, at: Stitch) -> List<Stitch> {
+  if at < width { return [] }
+  var holders = List<Stitch>()
+  if @left and at % width > 0 { holders.push(at - width - 1) }
+  if @upright { holders.push(at - width) }
+  if @right and at % width + 1 < width { holders.push(at - width + 1) }
+  holders
+}
+
+// `threads` has an item for each stitch.
+pub fn Chart.from_threads(width: Width, threads: [Threads]) -> Chart {
+  require threads.size % width == 0, threads.size <= max_rows * width
+
+  Chart { width, holders: List.filled_by(threads.size, at => threads[at].holders(width, at)) }
+}
+
 pub fn Chart.rows(self) -> Size { @holders.size / @width }
 
 pub fn column_letter(column: Int) -> Char {

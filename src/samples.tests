@@ -50,3 +50,20 @@ pub fn holes(open: [Bool]) -> List<Int> {
 }
 
 pub fn target_with(spots: [Spot]) -> List<Bool> { List.filled_by(12, at => spots.has(at)) }
+
+// A file with its own chart. It's made by pins at g4 and e5, and a snag at d1.
+pub const kite_lines: List<Text> = [
+  `.   .   .   O   .   .   .`,
+  `|   | /   / | \   \ |   |`,
+  `.   .   O   O   O   .   .`,
+  `| /   / |   |   | \   \ |`,
+  `.   O   O   O   O   O   .`,
+  `| \ |   |   |   |     X`,
+  `.   .   O   O   O   .   .`,
+  `|   | \ |   |   |   |   |`,
+  `.   .   .   O   .   .   .`,
+  `|   |   |   |   |   |   |`,
+  `.   .   .   O   .   .   .`,
+]
+
+pub fn file_of(lines: [Text]) -> Text { lines.map(line => "{line}\n").join("") }

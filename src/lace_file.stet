@@ -1,0 +1,148 @@
+// The text of a .lace file: a drawing of a lace, or a lace with its own chart.
+import ./chart { Chart, Threads }
+import ./knit { Lace }
+import ./puzzle { Puzzle }
+
+pub type Contents = drawing(Lace) | own_chart(Puzzle)
+
+pub const max_bytes = 10_000
+
+// These are short enough to follow the longest name and a line's number in 80 columns.
+pub table Problem | message: Str {
+  too_large       | "the file has more than 10,000 bytes."
+  bad_stitch      | "a stitch has to be O, o or a dot."
+  bad_spacing     | "a chart's row needs no indent and 3-space gaps."
+  bad_width       | "a row needs 5 to 11 stitches."
+  uneven          | "this row isn't as wide as the first."
+  too_tall        | "a lace has at most 20 rows."
+  bad_thread      | `a thread is out of place, or isn't | / \ or X.`
+  no_thread       | "a stitch below this line has no thread."
+  no_row_below    | "these threads have no row below them."
+  too_short       | "a lace needs at least 5 rows."
+  no_hole         | "a lace needs at least one hole."
+}
+
+// Lines are numbered from 1.
+pub data Fault { problem: Problem, line: Int? = none }
+
+pub fn Fault.message(self, file_name: Str) -> Text {
+  place = if @line is some(number) { "{file_name}, line {number}" } else { file_name }
+  "{place}: {@problem.message}"
+}
+
+pub fn decode(bytes: [u8]) -> Contents {
+  if bytes.size > max_bytes { fail Fault { problem: :too_large } }
+  lines = lines_of(bytes)
+  if has_own_chart(lines) { :own_chart(read_chart(lines)) } else { :drawing(read_drawing(lines)) }
+}
+
+const line_padding = ascii_set(" \r")
+
+// Leaves out the spaces and carriage returns that end a line, and the blank lines at the end.
+fn lines_of(bytes: [u8]) -> List<List<u8>> {
+  var lines = bytes.split('\n').map(line => copy line.trim_end_chars(line_padding))
+  while lines.last() is some(last) and last.is_empty() { _ = lines.pop() }
+  lines
+}
+
+fn has_own_chart(lines: [List<u8>]) -> Bool {
+  lines.size > 1 and lines[1].any(symbol => symbol is '|' | '/' | '\\' | 'X')
+}
+
+fn read_drawing(lines: [List<u8>]) -> Lace {
+  rows = lines.map(line => line.filter(symbol => symbol != ' '))
+  for row in 0..rows.size {
+    if row_problem(rows, row) is some(problem) { fail Fault { problem, line: row + 1 } }
+  }
+
+  lace_of(rows)
+}
+
+// Each of `rows` has one symbol for each stitch, and no spaces.
+fn row_problem(rows: [List<u8>], row: Size) -> Problem? {
+  require row < rows.size
+
+  if not rows[row].all(symbol => symbol is 'O' | 'o' | '.') { return :bad_stitch }
+  if row == 0 and not (5 <= rows[0].size <= 11) { return :bad_width }
+  if rows[row].size != rows[0].size { return :uneven }
+  if row >= 20 { :too_tall } else { none }
+}
+
+fn lace_of(rows: [List<u8>]) -> Lace {
+  proved require every row in 0..rows.size { row_problem(rows, row) is none }
+
+  if rows.size < 5 { fail Fault { problem: :too_short } }
+  width = rows[0].size
+  holes = List.filled_by(rows.size * width, at => rows[at / width][at % width] != '.')
+  if not holes.has(true) { fail Fault { problem: :no_hole } }
+  Lace { width, holes }
+}
+
+// A chart's columns are four places apart, with the slanting threads halfway between them.
+const pitch = 4
+
+fn read_chart(lines: [List<u8>]) -> Puzzle {
+  rows = List.filled_by((lines.size + 1) / 2, row => stitches_in(lines[2 * row]))
+  for index in 0..lines.size {
+    if line_problem(lines, rows, index) is some(problem) { fail Fault { problem, line: index + 1 } }
+  }
+
+  lace = lace_of(rows)
+  threads = List.filled_by(lace.holes.size, at => {
+    row = at / lace.width
+    if row == 0 { Threads {} } else { threads_to(at % lace.width, lines[2 * row - 1]) }
+  })
+
+  Puzzle(Chart.from_threads(lace.width, threads), lace.holes)
+}
+
+fn stitches_in(line: [u8]) -> List<u8> {
+  List.filled_by(line.size.ceil_div(pitch), column => line[pitch * column])
+}
+
+// Rows alternate with lines of threads.
+fn line_problem(lines: [List<u8>], rows: [List<u8>], index: Size) -> Problem? {
+  require index < lines.size, rows.size == (lines.size + 1) / 2
+
+  line = lines[index]
+  if index % 2 == 0 {
+    return if is_spaced(line) { row_problem(rows, index / 2) } else { :bad_spacing }
+  }
+
+  width = rows[0].size
+  if index + 1 == lines.size { return :no_row_below }
+  for x, symbol in line {
+    if x > pitch * (width - 1) or not is_in_place(symbol, x) { return :bad_thread }
+  }
+
+  for column in 0..width {
+    if threads_to(column, line) == Threads {} { return :no_thread }
+  }
+
+  none
+}
+
+fn is_spaced(line: [u8]) -> Bool {
+  for x, symbol in line {
+    if (symbol != ' ') != (x % pitch == 0) { return false }
+  }
+
+  true
+}
+
+fn is_in_place(symbol: u8, x: Size) -> Bool {
+  match symbol {
+    '|' => x % pitch == 0
+    '/' | '\\' | 'X' => x % pitch == 2
+    else => symbol == ' '
+  }
+}
+
+fn threads_to(column: Size, line: [u8]) -> Threads {
+  x = pitch * column
+  Threads {
+    left: line.get(x - 2) is some('\\' | 'X'),
+    upright: line.get(x) is some('|'),
+    right: line.get(x + 2) is some('/' | 'X'),
+  }
+}

@@ -1,0 +1,124 @@
+import ./picture { lace_looks, with_threads }
+import ./samples { file_of, holes, kite_lines }
+
+const ring_lines: List<Text> = ["..O..", ".O.O.", ".O.O.", "..O..", "....."]
+
+fn with_line(lines: [Text], number: Int, line: Str) -> Text {
+  var changed = copy lines
+  changed[number - 1] = line
+  file_of(changed)
+}
+
+fn drawing_of(width: Int, rows: Int) -> Text { "{"O".repeat(width)}\n".repeat(rows) }
+
+fn ladders(width: Int, rows: Int) -> Text {
+  row = "{"O   ".repeat(width)}\n"
+  row + "{"|   ".repeat(width)}\n{row}".repeat(rows - 1)
+}
+
+test "a drawing is read as drawn, whatever its spaces" {
+  :drawing(lace) =
+    decode("  . . O . .\r\n.o.O. \r \n. O.  o.\n..O..\n.....\n \r\n\n") else panic("not a drawing")
+  expect lace.width == 5 and lace.holes.size == 25 and holes(lace.holes) == [2, 6, 8, 11, 13, 17]
+  expect decode(ring_lines.join("\n")) == :drawing(lace)
+}
+
+test "an own chart is the one that the screen shows" {
+  :own_chart(puzzle) = decode(file_of(kite_lines)) else panic("no chart")
+  expect with_threads(puzzle.chart, lace_looks(puzzle.target))[1..].map(line => "{line[4..]}")
+    == kite_lines
+  expect puzzle.chart.names(puzzle.solution.pins) == "g4 e5"
+  expect puzzle.chart.names(puzzle.solution.snags) == "d1"
+  expect decode("{kite_lines.join(" \r\n").replace("O", "o")}\r\n\r\n") == :own_chart(puzzle)
+}
+
+test "a line of threads may start with a gap, and a stitch may hold nothing" {
+  :own_chart(puzzle) =
+    decode(with_line(kite_lines, 2, `  X   \       / | X | \`)) else panic("no chart")
+  expect puzzle.chart.holders[7..14] == [[1], [0], [1], [4], [4, 5], [4, 5], [5]]
+}
+
+test "a lace has 5 to 20 rows of 5 to 11 stitches" {
+  (width, rows) = (each(4, 5, 11, 12), each(4, 5, 20, 21))
+  (file, line_of_row_21) = each((drawing_of(width, rows), 21), (ladders(width, rows), 41))
+  if width is 4 | 12 {
+    expect decode(file) fails Fault { problem: :bad_width, line: some(1) }
+  } else if rows == 4 {
+    expect decode(file) fails Fault { problem: :too_short, line: none }
+  } else if rows == 21 {
+    expect fault_in(file) == Fault { problem: :too_tall, line: line_of_row_21 }
+  } else {
+    expect fault_in(file) is none
+  }
+}
+
+fn fault_in(bytes: [u8]) -> Fault? {
+  _ = decode(bytes) catch fault { return fault }
+  none
+}
+
+test "a file has a hole, and at most 10,000 bytes" {
+  expect fault_in(each("", "\n\n", "..O..")) == Fault { problem: :too_short }
+  expect fault_in(each(drawing_of(5, 5), ladders(5, 5)).replace("O", "."))
+    == Fault { problem: :no_hole }
+  expect fault_in(file_of(ring_lines).pad_end(10_000)) is none
+  expect fault_in(file_of(ring_lines).pad_end(10_001)) == Fault { problem: :too_large }
+}
+
+test "a drawing's wrong line is named" {
+  cases: List<(Int, Text, Problem)> = [
+    (1, "", :bad_width),
+    (1, "\u{feff}..O..", :bad_stitch),
+    (2, ".x.O.", :bad_stitch),
+    (3, "", :uneven),
+    (3, ".O.O", :uneven),
+    (3, ".O.O..", :uneven),
+    (3, ".O\r.O.", :bad_stitch),
+    (4, "| | | | |", :bad_stitch),
+    (5, ".....\t", :bad_stitch),
+  ]
+
+  for (line, text, problem) in cases {
+    expect fault_in(with_line(ring_lines, line, text)) == Fault { problem, line }
+  }
+}
+
+test "a chart's wrong line is named" {
+  cases: List<(Int, Text, Problem)> = [
+    (1, `. . . O . . .`, :bad_spacing),
+    (3, `    .   O   O   O   .   .`, :bad_spacing),
+    (3, `.   .   O   @   O   .   .`, :bad_stitch),
+    (3, `.   .   O   O   O   .`, :uneven),
+    (3, "", :uneven),
+    (4, "", :no_thread),
+    (4, `| /   / |       | \   \ |`, :no_thread),
+    (4, `|   |   |   |   |   | /`, :no_thread),
+    (4, `|   |   |   |   |   |   | \`, :bad_thread),
+    (4, `|   |   |   |   |   |   |   |`, :bad_thread),
+    (4, `| | |   |   |   |   |   |`, :bad_thread),
+    (4, `|/  |   |   |   |   |   |`, :bad_thread),
+    (4, `X   |   |   |   |   |   |`, :bad_thread),
+    (4, `| x |   |   |   |   |   |`, :bad_thread),
+    (4, `.   .   O   O   O   .   .`, :bad_thread),
+    (12, `|   |   |   |   |   |   |`, :no_row_below),
+  ]
+
+  for (line, text, problem) in cases {
+    expect fault_in(with_line(kite_lines + [""], line, text)) == Fault { problem, line }
+  }
+}
+
+test "the first wrong line is the one that's named, before any fault of the whole" {
+  expect fault_in("..O..\n. O O O .\n..O.\n..O..\n..x..\n")?.line == 3
+  expect fault_in(".....\n..x..\n")?.line == 2
+  expect fault_in(with_line(kite_lines, 4, "|") + "?")?.line == 4
+}
+
+test "a fault is told in one line, which fits in 80 columns on standard error too" {
+  expect Fault { problem: :uneven, line: 3 }.message("rag.lace")
+    == "rag.lace, line 3: this row isn't as wide as the first."
+  expect Fault { problem: :no_hole }.message("rag.lace")
+    == "rag.lace: a lace needs at least one hole."
+  expect "lace: {Fault { problem: each(Problem.all), line: 41 }.message("abcdefghij.lace")}".size
+    <= 80
+}
