@@ -38,7 +38,7 @@ pub data Chart { width: Width, holders: List<List<Stitch>> }
 pub data Threads { left: Bool = false, upright: Bool = false, right: Bool = false }
 
 // No thread comes from above the top row, or from beyond an edge.
-fn Threads.holders(self, width: Width, at: Stitch) -> List<Stitch> {
+pub fn Threads.holders(self, width: Width, at: Stitch) -> List<Stitch> {
   if at < width { return [] }
   var holders = List<Stitch>()
   if @left and at % width > 0 { holders.push(at - width - 1) }

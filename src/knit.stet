@@ -42,7 +42,7 @@ pub fn knit(design: Design, seed: Int, attempts: Size = max_attempts) -> Puzzle?
   none
 }
 
-fn splits_merges_and_crosses(chart: Chart) -> Bool {
+pub fn splits_merges_and_crosses(chart: Chart) -> Bool {
   has_a_split(chart) and has_a_merge(chart) and has_a_crossing(chart)
 }
 
@@ -130,21 +130,25 @@ fn holes_above(lace: Lace, at: Stitch) -> List<Bool> {
 // The threads between two neighboring columns. One that leans right runs from the left column down
 // to the right one. Each is given a random cost of at least `least_cost`, and a row takes the
 // cheapest threads that suit it, so a few that it doesn't need are knitted in as decoys.
-table Slant | leans_right: Bool | leans_left: Bool | least_cost: Int {
-  gap       | false             | false            | 0
-  right     | true              | false            | -2
-  left      | false             | true             | -2
-  crossing  | true              | true             | -4
+pub table Slant | leans_right: Bool | leans_left: Bool | least_cost: Int {
+  gap           | false             | false            | 0
+  right         | true              | false            | -2
+  left          | false             | true             | -2
+  crossing      | true              | true             | -4
 }
 
 const cost_spread = 20
-const cost_of_a_bend = 2  // A column with no upright thread is harder to follow.
+pub const cost_of_a_bend = 2  // A column with no upright thread is harder to follow.
+
+pub fn Slant.random_cost(self, edit rng: random.Rng) -> Int {
+  if self == :gap { 0 } else { @least_cost + rng.below(cost_spread) }
+}
 
 // The threads that meet one column.
-data Join { before: Slant, is_upright: Bool, after: Slant }
+pub data Join { before: Slant, is_upright: Bool, after: Slant }
 
 // The stitch above holds something, and no crossing is crowded by an upright thread.
-fn Join.is_tidy(self) -> Bool {
+pub fn Join.is_tidy(self) -> Bool {
   if @is_upright { return @before != :crossing and @after != :crossing }
   @before.leans_left or @after.leans_right
 }
@@ -190,7 +194,7 @@ fn lay_row(
     var longer = List<Draft>()
     for slant in Slant.all {
       if slant != :gap and at + 1 == first + lace.width { continue }
-      cost = if slant == :gap { 0 } else { slant.least_cost + rng.below(cost_spread) }
+      cost = slant.random_cost(edit rng)
       choices = drafts.flat_map(draft => draft.extensions(lace, at, is_let_go[at], slant))
       prove every draft in choices {
         draft.holders.size == at + 1 - first

@@ -1,5 +1,6 @@
 // Small charts that the tests share.
 import ./chart { Chart, Stitch }
+import ./knit { Lace }
 
 //      a   b   c       The stitches' numbers
 //  1   .   .   .        0   1   2
@@ -67,3 +68,18 @@ pub const kite_lines: List<Text> = [
 ]
 
 pub fn file_of(lines: [Text]) -> Text { lines.map(line => "{line}\n").join("") }
+
+pub type Columns = Int where 5 <= it <= 11
+pub type Rows = Int where 5 <= it <= 20
+
+// A lace of any size that a file can hold. `tile` repeats, so a short one makes stripes or checks.
+pub data Sketch { width: Columns, rows: Rows, tile: List<Bool>, one_hole: u8 }
+
+pub fn Sketch.lace(self) -> Lace {
+  size = @width * @rows
+  is_hole = List.filled_by(size, at => {
+    at == @one_hole % size or (not @tile.is_empty() and @tile[at % @tile.size])
+  })
+
+  Lace { width: @width, holes: is_hole }
+}
