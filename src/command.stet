@@ -1,8 +1,8 @@
 // Reads a line that the player typed.
 import printf
+import ./book { Page }
 import ./chart { Chart, Stitch, Stitches, column_letter }
 import ./game { Move }
-import ./patterns { Pattern }
 
 pub type Command =
   | move(Move)
@@ -10,7 +10,7 @@ pub type Command =
   | hint
   | show
   | list_patterns
-  | choose(Pattern)
+  | choose(place: Size)
   | next_pattern
   | reknit
   | help
@@ -19,7 +19,8 @@ pub type Command =
 // The line isn't a command. The message tells the player why.
 pub data Mistake { message: Text }
 
-pub fn parse(line: Str, chart: Chart) -> Command {
+pub fn parse(line: Str, chart: Chart, book: [Page]) -> Command {
+  claim if succeeds and result is :choose(place) { place < book.size }
   claim if succeeds and result is :move(:pin(stitches) | :unpin(stitches) | :snag(stitches)) {
     every at in stitches { at < chart.holders.size }
   }
@@ -36,7 +37,7 @@ pub fn parse(line: Str, chart: Chart) -> Command {
     "hint" => alone(:hint, verb, rest)
     "show" => alone(:show, verb, rest)
     "patterns" => alone(:list_patterns, verb, rest)
-    "play" => :choose(parse_pattern(rest.join(" ")))
+    "play" => :choose(parse_pattern(rest.join(" "), book))
     "next" => alone(:next_pattern, verb, rest)
     "reknit" => alone(:reknit, verb, rest)
     "help" | "?" => alone(:help, verb, rest)
@@ -50,9 +51,10 @@ fn alone(command: Command, verb: Str, rest: [Text]) -> Command {
   command
 }
 
-fn parse_pattern(choice: Str) -> Pattern {
-  for pattern in Pattern.all {
-    if choice == pattern.name or choice.to_int() == pattern.number() { return pattern }
+// Returns its place in the book. Patterns are numbered from 1.
+fn parse_pattern(choice: Str, book: [Page]) -> Size {
+  for place, page in book {
+    if choice == page.name() or choice.to_int() == place + 1 { return place }
   }
 
   fail Mistake { message: "Give a pattern's name or number. Type patterns for the list." }

@@ -1,21 +1,24 @@
+import ./book { new_book }
 import ./samples { swatch }
 
+fn parsed(line: Str) -> Command { parse(line, swatch(), new_book()) }
+
 fn complaint(line: Str) -> Text {
-  _ = parse(line, swatch()) catch mistake { return mistake.message }
+  _ = parsed(line) catch mistake { return mistake.message }
   "none"
 }
 
 test "case, commas, spaces and repeats don't matter" {
-  expect parse("  PIN a1,C4 \t a1 ", swatch()) == :move(:pin([0, 11]))
-  expect parse("s b2", swatch()) == :move(:snag([4]))
-  expect parse("unpin b2", swatch()) == :move(:unpin([4]))
-  expect parse("U", swatch()) == :undo
-  expect parse("", swatch()) == :show
+  expect parsed("  PIN a1,C4 \t a1 ") == :move(:pin([0, 11]))
+  expect parsed("s b2") == :move(:snag([4]))
+  expect parsed("unpin b2") == :move(:unpin([4]))
+  expect parsed("U") == :undo
+  expect parsed("") == :show
 }
 
 test "every stitch can be typed by the name that's printed" {
   at = each(0..12)
-  expect parse("snag {swatch().name(at)}", swatch()) == :move(:snag([at]))
+  expect parsed("snag {swatch().name(at)}") == :move(:snag([at]))
 }
 
 test "a stitch has to be on the chart" {
@@ -24,8 +27,8 @@ test "a stitch has to be on the chart" {
 }
 
 test "a pattern is chosen by its name or its number" {
-  expect parse("play Heart", swatch()) == :choose(:heart)
-  expect parse("play 1", swatch()) == :choose(:raindrop)
+  expect parsed("play Heart") == :choose(4)
+  expect parsed("play 1") == :choose(0)
   expect complaint(each("play", "play 0", "play 10", "play owl fir"))
     .starts_with("Give a pattern's")
 }
@@ -62,7 +65,7 @@ test "each word and its short form give their own command" {
   ]
 
   for (line, command) in cases {
-    expect parse(line, swatch()) == command
+    expect parsed(line) == command
     expect complaint("{line} now") != "none"
   }
 }

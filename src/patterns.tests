@@ -39,10 +39,3 @@ test "if the knitter gives up, the pattern is played on its spare chart" {
   expect knit(pattern.design(), 7, attempts: 0) is none
   expect pattern.puzzle(7, attempts: 0) == pattern.puzzle(0)
 }
-
-test "the next seed is the first that gives another chart" (seed: Int) {
-  chart = Pattern.raindrop.puzzle(seed +% 1).chart
-  var wanted = seed +% 2
-  while Pattern.raindrop.puzzle(wanted).chart == chart { wanted = wanted +% 1 }
-  expect Pattern.raindrop.next_seed(seed, unlike: chart) == wanted
-}

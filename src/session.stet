@@ -1,10 +1,10 @@
 // The conversation with the player: a line comes in, and lines go out.
+import ./book { Page, is_from, is_stuck_on, new_book }
 import ./chart { Chart, Marks, Stitch }
 import ./command { Command, parse }
 import ./game { Game, Move, Refusal, is_allowed, is_made }
 import ./hint { hint_for }
-import ./knit { suits }
-import ./patterns { Pattern, is_stuck_on }
+import ./patterns { Pattern }
 import ./picture {
   compact, game_looks, lace_looks, on_a_sweater, side_by_side, titled, with_threads,
 }
@@ -47,39 +47,41 @@ const help = """
     quit         (q)  stop
   """
 
+// `place` and `made` are places in the book, counted from 0.
 pub type Session {
-  pattern: Pattern,
+  book: List<Page>,
+  place: Size,
   seed: Int,
   game: Game,
-  made: List<Pattern> = [],
+  made: List<Size> = [],
   pub readonly is_over: Bool = false,
 }
   // The game's target is the lace of the pattern that it's named for.
-  claim suits(@game.puzzle, @pattern.design())
-  claim @made.all_distinct(pattern => pattern)
+  claim @place < @book.size and is_from(@game.puzzle, @book[@place])
+  claim @made.all_distinct(place => place) and @made.all(place => place < @book.size)
   // A pattern is only marked as made while its lace is matched exactly, and it then stays marked.
   claim every method {
-    @made == old @made or (@game.is_won() and @made == old @made + [@pattern])
+    @made == old @made or (@game.is_won() and @made == old @made + [@place])
   }
 
 // The session has just started this pattern, with nothing placed and nothing to undo.
-spec fn is_fresh(session: Session, pattern: Pattern, seed: Int) -> Bool {
-  session.pattern == pattern
+spec fn is_fresh(session: Session, place: Int, seed: Int) -> Bool {
+  session.place == place
     and session.seed == seed
     and not session.is_over
-    and session.game.puzzle == pattern.puzzle(seed)
+    and session.game.puzzle == session.page().puzzle(seed)
     and session.game.marks == Marks {}
     and session.game.past.is_empty()
 }
 
 // The session has just started this pattern again, and the player hasn't got the old chart back.
-spec fn is_reknitted(session: Session, pattern: Pattern, old_seed: Int, old_chart: Chart) -> Bool {
-  is_fresh(session, pattern, pattern.next_seed(old_seed, old_chart))
-    and (session.game.puzzle.chart != old_chart or is_stuck_on(old_chart, pattern, old_seed))
+spec fn is_reknitted(session: Session, place: Int, old_seed: Int, old_chart: Chart) -> Bool {
+  is_fresh(session, place, session.page().next_seed(old_seed, old_chart))
+    and (session.game.puzzle.chart != old_chart or is_stuck_on(old_chart, session.page(), old_seed))
 }
 
 spec fn is_on_the_same_chart(before: Session, after: Session) -> Bool {
-  after.pattern == before.pattern
+  after.place == before.place
     and after.seed == before.seed
     and after.game.puzzle == before.game.puzzle
     and after.is_over == before.is_over
@@ -96,48 +98,53 @@ spec fn accepts(game: Game, command: Command) -> Bool {
 
 // All that a command does, once it's accepted.
 spec fn is_obeyed(command: Command, before: Session, after: Session) -> Bool {
-  match command {
+  after.book == before.book and match command {
     :move(move) => is_on_the_same_chart(before, after)
       and is_made(move, before.game.marks, after.game.marks)
       and after.game.past == before.game.past + [before.game.marks]
-      and (after.made.has(after.pattern) or not after.game.is_won())
+      and (after.made.has(after.place) or not after.game.is_won())
     :undo => is_on_the_same_chart(before, after)
       and before.game.past == after.game.past + [after.game.marks]
     :hint | :show | :list_patterns | :help => after == before
-    :choose(pattern) => is_fresh(after, pattern, before.seed)
-    :next_pattern => match Pattern.all.get(Int(before.pattern) + 1) {
-      some(next) => is_fresh(after, next, before.seed)
-      none =>
-        is_reknitted(after, Pattern.all[0], before.seed, Pattern.all[0].puzzle(before.seed).chart)
-    }
-    :reknit => is_reknitted(after, before.pattern, before.seed, before.game.puzzle.chart)
+    :choose(place) => is_fresh(after, place, before.seed)
+    :next_pattern if before.place + 1 < before.book.size =>
+      is_fresh(after, before.place + 1, before.seed)
+    :next_pattern => is_reknitted(after, 0, before.seed, before.book[0].puzzle(before.seed).chart)
+    :reknit => is_reknitted(after, before.place, before.seed, before.game.puzzle.chart)
     :quit => after.is_over and after.game == before.game
   }
 }
 
 pub fn Session.new(pattern: Pattern, seed: Int) -> Session {
-  claim is_fresh(result, pattern, seed) and result.made.is_empty()
+  claim result.book == new_book() and result.page() == :built_in(pattern)
+  claim is_fresh(result, Int(pattern), seed) and result.made.is_empty()
 
-  Session { pattern, seed, game: Game(pattern.puzzle(seed)) }
+  Session { book: new_book(), place: Int(pattern), seed, game: Game(pattern.puzzle(seed)) }
 }
 
-fn Session.start(edit self, pattern: Pattern, seed: Int) -> Text {
-  self = Session { ..Session(pattern, seed), made: @made }
+fn Session.page(self) -> read Page { @book[@place] }
+
+fn Session.start(edit self, place: Size, seed: Int) -> Text {
+  require place < @book.size
+
+  self = Session { book: @book, place, seed, game: Game(@book[place].puzzle(seed)), made: @made }
   @board()
 }
 
 // After the last pattern, the book starts again on new charts.
 fn Session.start_next(edit self) -> Text {
-  if Pattern.all.get(Int(@pattern) + 1) is some(next) { return @start(next, @seed) }
-  first = Pattern.all[0]
-  @start(first, first.next_seed(@seed, unlike: first.puzzle(@seed).chart))
+  if @place + 1 < @book.size { return @start(@place + 1, @seed) }
+  first = @book[0]
+  @start(0, first.next_seed(@seed, unlike: first.puzzle(@seed).chart))
 }
 
 fn Session.pattern_list(self) -> Text {
   var lines: List<Text> = ["   Pattern    Pins  Snags"]
-  for pattern in Pattern.all {
-    line = "{pattern.number()}  {pattern.name.pad_end(13)} {pattern.pins}      {pattern.snags}"
-    lines.push(if @made.has(pattern) { "{line}  made" } else { line })
+  for place, page in @book {
+    (pins, snags) = page.allowance(@seed)
+    label = "{"{place + 1}".pad_end(2)} {page.name()}"
+    line = "{label.pad_end(14)}{"{pins}".pad_start(4)}{"{snags}".pad_start(7)}"
+    lines.push(if @made.has(place) { "{line}  made" } else { line })
   }
 
   paragraphs([lines.join("\n"), "Choose one by its name or its number, as in: play heart"])
@@ -151,7 +158,7 @@ pub fn Session.board(self) -> Text {
   sweater = titled("Chart", with_threads(chart, game_looks(@game)))
   target = titled("Target", compact(chart, lace_looks(@game.puzzle.target)))
   paragraphs([
-    "Pattern {@pattern.number()} of {Pattern.all.size}: {@pattern.name} (seed {@seed})",
+    "Pattern {@place + 1} of {@book.size}: {@page().name()} (seed {@seed})",
     side_by_side(sweater, target).join("\n"),
     @status(),
   ])
@@ -164,14 +171,14 @@ fn Session.status(self) -> Text {
 
   // A win is announced exactly when the holes match the target.
   claim if @game.is_won() {
-    result.starts_with("That's the {@pattern.name}, stitch for stitch!\n")
+    result.starts_with("That's the {@page().name()}, stitch for stitch!\n")
   } else {
     result.starts_with("Pins left: {pin_count}. Snags left: {snag_count}.")
   }
 
   if @game.is_won() {
-    ending = if @made.size == Pattern.all.size { "You've made every pattern! " } else { "" }
-    return "That's the {@pattern.name}, stitch for stitch!\n{ending}Type next, reknit or patterns."
+    ending = if @made.size == @book.size { "You've made every pattern! " } else { "" }
+    return "That's the {@page().name()}, stitch for stitch!\n{ending}Type next, reknit or patterns."
   }
 
   puzzle = @game.puzzle
@@ -183,27 +190,29 @@ fn Session.status(self) -> Text {
 // Returns the reply, which is one or more lines with no line break at the end.
 pub fn Session.respond(edit self, line: Str) -> Text {
   spec chart = (old @game).puzzle.chart
+  spec book = old @book
   claim never panics
   claim terminates
 
   // A mistyped line or a refusal changes nothing, and any other line does just what it says.
-  claim if parse(line, chart) fails _ { self == old self }
-  claim if parse(line, chart) returns command {
+  claim if parse(line, chart, book) fails _ { self == old self }
+  claim if parse(line, chart, book) returns command {
     if accepts(old @game, command) { is_obeyed(command, old self, self) } else { self == old self }
   }
 
   // The reply to a move, an undo or a look at the chart ends by saying how the game now stands.
-  claim if parse(line, chart) returns command {
+  claim if parse(line, chart, book) returns command {
     if command is :move(_) | :undo | :show and accepts(old @game, command) {
       result.ends_with(@status())
     }
   }
 
-  command = parse(line, @game.puzzle.chart) catch mistake { return mistake.message }
+  command = parse(line, @game.puzzle.chart, @book) catch mistake { return mistake.message }
   @obey(command) catch refusal { @explain(refusal) }
 }
 
 fn Session.obey(edit self, command: Command) -> Text {
+  proved require if command is :choose(place) { place < @book.size }
   claim succeeds == accepts(old @game, command)
   claim if succeeds { is_obeyed(command, old self, self) } else { self == old self }
   claim if succeeds and command is :move(_) | :undo | :show { result.ends_with(@status()) }
@@ -217,9 +226,9 @@ fn Session.obey(edit self, command: Command) -> Text {
     :hint => @advice()
     :show => @board()
     :list_patterns => @pattern_list()
-    :choose(pattern) => @start(pattern, @seed)
+    :choose(place) => @start(place, @seed)
     :next_pattern => @start_next()
-    :reknit => @start(@pattern, @pattern.next_seed(@seed, unlike: @game.puzzle.chart))
+    :reknit => @start(@place, @page().next_seed(@seed, unlike: @game.puzzle.chart))
     :help => help
     :quit => {
       @is_over = true
@@ -245,7 +254,7 @@ fn Session.play(edit self, move: Move) -> Text {
 
   before = @game.open()
   @game.play(move)
-  if @game.is_won() { @made.push_unique(@pattern) }
+  if @game.is_won() { @made.push_unique(@place) }
   run = report.run(@game, before)
   if run.is_empty() { return @board() }
 

@@ -188,7 +188,8 @@ test "typing what the hints say wins a pattern from any position" (
   }
 
   expect session.respond("hint") == "The lace is finished."
-  expect session.respond("show").contains("That's the {pattern.name}") and session.made == [pattern]
+  expect session.respond("show").contains("That's the {pattern.name}")
+    and session.made == [Int(pattern)]
 }
 
 // Whether the game comes to meet `is_wanted` if the player keeps typing undo.

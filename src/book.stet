@@ -1,0 +1,79 @@
+// The pages of the book: the nine patterns that it comes with, and the laces that a player loads.
+import ./chart { Chart }
+import ./knit { suits }
+import ./knit_drawing { knit_drawing }
+import ./lace_file { Contents }
+import ./patterns { Pattern }
+import ./puzzle { Puzzle }
+
+// What a player may call a lace of their own.
+pub type Name = Text
+  where 1 <= it.size <= 10,
+    it.bytes.all(letter => letter is 'a'..='z'),
+    Pattern.all.all(pattern => pattern.name != it)
+
+pub type Page = built_in(Pattern) | loaded(Name, Contents)
+
+pub fn new_book() -> List<Page> { Pattern.all.map(pattern => Page.built_in(pattern)) }
+
+pub fn Page.name(self) -> Str {
+  match self {
+    :built_in(pattern) => pattern.name
+    :loaded(name, _) => name
+  }
+}
+
+pub fn Page.has_own_chart(self) -> Bool { self is :loaded(_, :own_chart(_)) }
+
+// The puzzle's target is the page's lace.
+pub spec fn is_from(puzzle: Puzzle, page: Page) -> Bool {
+  match page {
+    :built_in(pattern) => suits(puzzle, pattern.design())
+    :loaded(_, :drawing(lace)) => puzzle.chart.width == lace.width and puzzle.target == lace.holes
+    :loaded(_, :own_chart(own)) => puzzle == own
+  }
+}
+
+pub fn Page.puzzle(self, seed: Int) -> Puzzle {
+  claim never panics
+  claim terminates
+  claim is_from(result, self)
+
+  match self {
+    :built_in(pattern) => pattern.puzzle(seed)
+    :loaded(_, :drawing(lace)) => knit_drawing(lace, seed)
+    :loaded(_, :own_chart(puzzle)) => puzzle
+  }
+}
+
+// The pins and the snags allowed. One of the nine needn't be knitted to tell.
+pub fn Page.allowance(self, seed: Int) -> (Size, Size) {
+  claim result == (@puzzle(seed).pins_allowed(), @puzzle(seed).snags_allowed())
+
+  if self is :built_in(pattern) { return (pattern.pins, pattern.snags) }
+  puzzle = @puzzle(seed)
+  (puzzle.pins_allowed(), puzzle.snags_allowed())
+}
+
+const max_seeds_tried = 100
+
+// The next hundred seeds all give this one chart. No seed is known to be like that.
+pub spec fn is_stuck_on(chart: Chart, page: Page, seed: Int) -> Bool {
+  every step in 1..=100 { page.puzzle(seed +% step).chart == chart }
+}
+
+// The first seed after `seed` that gives some other chart. A small lace has so few charts that
+// neighboring seeds can give the same one.
+pub fn Page.next_seed(self, seed: Int, unlike: Chart) -> Int {
+  claim never panics
+  claim terminates
+  claim @puzzle(result).chart != unlike or is_stuck_on(unlike, self, seed)
+  claim if @puzzle(seed +% 1).chart != unlike { result == seed +% 1 }
+
+  // Seeds are only labels, so it does no harm to wrap after the largest.
+  for step in 1..max_seeds_tried {
+    if @puzzle(seed +% step).chart != unlike { return seed +% step }
+  }
+
+  seed +% max_seeds_tried
+}
