@@ -1,6 +1,6 @@
 // Reads a line that the player typed.
 import printf
-import ./book { Page }
+import ./book { Name, Page }
 import ./chart { Chart, Stitch, Stitches, column_letter }
 import ./game { Move }
 
@@ -13,13 +13,15 @@ pub type Command =
   | choose(place: Size)
   | next_pattern
   | reknit
+  | load(Name)
   | help
   | quit
 
-// The line isn't a command. The message tells the player why.
+// The line isn't a command, or its file can't be loaded. The message tells the player why.
 pub data Mistake { message: Text }
 
 pub fn parse(line: Str, chart: Chart, book: [Page]) -> Command {
+  claim terminates
   claim if succeeds and result is :choose(place) { place < book.size }
   claim if succeeds and result is :move(:pin(stitches) | :unpin(stitches) | :snag(stitches)) {
     every at in stitches { at < chart.holders.size }
@@ -40,6 +42,7 @@ pub fn parse(line: Str, chart: Chart, book: [Page]) -> Command {
     "play" => :choose(parse_pattern(rest.join(" "), book))
     "next" => alone(:next_pattern, verb, rest)
     "reknit" => alone(:reknit, verb, rest)
+    "load" => :load(parse_name(rest.join(" ")))
     "help" | "?" => alone(:help, verb, rest)
     "quit" | "q" => alone(:quit, verb, rest)
     else => fail Mistake { message: "I don't know {quoted(verb)}. Type help for the commands." }
@@ -58,6 +61,12 @@ fn parse_pattern(choice: Str, book: [Page]) -> Size {
   }
 
   fail Mistake { message: "Give a pattern's name or number. Type patterns for the list." }
+}
+
+fn parse_name(words: Str) -> Name {
+  Name.of(words) else fail Mistake {
+    message: "Give a name of 1 to 10 letters that isn't one of the book's nine.",
+  }
 }
 
 // A stitch that's named twice counts once.

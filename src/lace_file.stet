@@ -31,6 +31,8 @@ pub fn Fault.message(self, file_name: Str) -> Text {
 }
 
 pub fn decode(bytes: [u8]) -> Contents {
+  claim terminates
+
   if bytes.size > max_bytes { fail Fault { problem: :too_large } }
   lines = lines_of(bytes)
   if has_own_chart(lines) { :own_chart(read_chart(lines)) } else { :drawing(read_drawing(lines)) }

@@ -1,7 +1,5 @@
 import ./picture { lace_looks, with_threads }
-import ./samples { file_of, holes, kite_lines }
-
-const ring_lines: List<Text> = ["..O..", ".O.O.", ".O.O.", "..O..", "....."]
+import ./samples { file_of, holes, kite_lines, ring_lines }
 
 fn with_line(lines: [Text], number: Int, line: Str) -> Text {
   var changed = copy lines

@@ -67,6 +67,8 @@ pub const kite_lines: List<Text> = [
   `.   .   .   O   .   .   .`,
 ]
 
+pub const ring_lines: List<Text> = ["..O..", ".O.O.", ".O.O.", "..O..", "....."]
+
 pub fn file_of(lines: [Text]) -> Text { lines.map(line => "{line}\n").join("") }
 
 pub type Columns = Int where 5 <= it <= 11

@@ -1,9 +1,11 @@
 // The conversation with the player: a line comes in, and lines go out.
-import ./book { Page, is_from, is_stuck_on, new_book }
+import ./book { Name, Page, is_from, is_stuck_on, new_book }
 import ./chart { Chart, Marks, Stitch }
 import ./command { Command, parse }
+import ./folder
 import ./game { Game, Move, Refusal, is_allowed, is_made }
 import ./hint { hint_for }
+import ./lace_file { Contents }
 import ./patterns { Pattern }
 import ./picture {
   compact, game_looks, lace_looks, on_a_sweater, side_by_side, titled, with_threads,
@@ -44,7 +46,11 @@ const help = """
     play heart        start a pattern, by its name or its number
     next              start the next pattern
     reknit            start this pattern on a new chart
+    load kite         add kite.lace to the book, and start it
     quit         (q)  stop
+
+  To draw a lace of your own, make a file such as kite.lace with 5 to 20 equal
+  rows of 5 to 11 stitches. Write O for a hole, and a dot for a whole stitch.
   """
 
 // `place` and `made` are places in the book, counted from 0.
@@ -59,9 +65,12 @@ pub type Session {
   // The game's target is the lace of the pattern that it's named for.
   claim @place < @book.size and is_from(@game.puzzle, @book[@place])
   claim @made.all_distinct(place => place) and @made.all(place => place < @book.size)
-  // A pattern is only marked as made while its lace is matched exactly, and it then stays marked.
+  // A pattern is only marked as made while its lace is matched exactly, and it then stays marked
+  // until it's loaded again.
   claim every method {
-    @made == old @made or (@game.is_won() and @made == old @made + [@place])
+    @made == old @made
+      or (@game.is_won() and @made == old @made + [@place])
+      or (@page() is :loaded(_, _) and @made == (old @made).filter(place => place != @place))
   }
 
 // The session has just started this pattern, with nothing placed and nothing to undo.
@@ -96,7 +105,7 @@ spec fn accepts(game: Game, command: Command) -> Bool {
   }
 }
 
-// All that a command does, once it's accepted.
+// All that a command does once it's accepted, unless it's about a file.
 spec fn is_obeyed(command: Command, before: Session, after: Session) -> Bool {
   after.book == before.book and match command {
     :move(move) => is_on_the_same_chart(before, after)
@@ -110,8 +119,10 @@ spec fn is_obeyed(command: Command, before: Session, after: Session) -> Bool {
     :next_pattern if before.place + 1 < before.book.size =>
       is_fresh(after, before.place + 1, before.seed)
     :next_pattern => is_reknitted(after, 0, before.seed, before.book[0].puzzle(before.seed).chart)
+    :reknit if before.page().has_own_chart() => after == before
     :reknit => is_reknitted(after, before.place, before.seed, before.game.puzzle.chart)
     :quit => after.is_over and after.game == before.game
+    :load(_) => false
   }
 }
 
@@ -138,6 +149,24 @@ fn Session.start_next(edit self) -> Text {
   @start(0, first.next_seed(@seed, unlike: first.puzzle(@seed).chart))
 }
 
+fn Session.reknit(edit self) -> Text {
+  if @page().has_own_chart() { return "The {@page().name()} has its own chart." }
+  @start(@place, @page().next_seed(@seed, unlike: @game.puzzle.chart))
+}
+
+// Adds a lace to the book, or replaces the one that has its name, and starts it.
+fn Session.add(edit self, name: Name, contents: Contents) -> Text {
+  claim terminates
+
+  page = Page.loaded(name, contents)
+  place = @book.find_where(other => other.name() == name) else @book.size
+  var book = copy @book
+  if place < book.size { book[place] = page } else { book.push(page) }
+  made = @made.filter(other => other != place)
+  self = Session { book, place, seed: @seed, game: Game(page.puzzle(@seed)), made }
+  @board()
+}
+
 fn Session.pattern_list(self) -> Text {
   var lines: List<Text> = ["   Pattern    Pins  Snags"]
   for place, page in @book {
@@ -157,8 +186,9 @@ pub fn Session.board(self) -> Text {
   chart = @game.puzzle.chart
   sweater = titled("Chart", with_threads(chart, game_looks(@game)))
   target = titled("Target", compact(chart, lace_looks(@game.puzzle.target)))
+  source = if @page().has_own_chart() { "own chart" } else { "seed {@seed}" }
   paragraphs([
-    "Pattern {@place + 1} of {@book.size}: {@page().name()} (seed {@seed})",
+    "Pattern {@place + 1} of {@book.size}: {@page().name()} ({source})",
     side_by_side(sweater, target).join("\n"),
     @status(),
   ])
@@ -192,11 +222,10 @@ pub fn Session.respond(edit self, line: Str) -> Text {
   spec chart = (old @game).puzzle.chart
   spec book = old @book
   claim never panics
-  claim terminates
 
   // A mistyped line or a refusal changes nothing, and any other line does just what it says.
   claim if parse(line, chart, book) fails _ { self == old self }
-  claim if parse(line, chart, book) returns command {
+  claim if parse(line, chart, book) returns command and command is not :load(_) {
     if accepts(old @game, command) { is_obeyed(command, old self, self) } else { self == old self }
   }
 
@@ -208,11 +237,17 @@ pub fn Session.respond(edit self, line: Str) -> Text {
   }
 
   command = parse(line, @game.puzzle.chart, @book) catch mistake { return mistake.message }
-  @obey(command) catch refusal { @explain(refusal) }
+  match command {
+    :load(name) => @add(name, folder.load(name)) catch mistake { mistake.message }
+    else => @obey(command) catch refusal { @explain(refusal) }
+  }
 }
 
+// A command that's about a file is left to `respond`, so that nothing here can wait.
 fn Session.obey(edit self, command: Command) -> Text {
+  proved require command is not :load(_)
   proved require if command is :choose(place) { place < @book.size }
+  claim terminates
   claim succeeds == accepts(old @game, command)
   claim if succeeds { is_obeyed(command, old self, self) } else { self == old self }
   claim if succeeds and command is :move(_) | :undo | :show { result.ends_with(@status()) }
@@ -228,12 +263,13 @@ fn Session.obey(edit self, command: Command) -> Text {
     :list_patterns => @pattern_list()
     :choose(place) => @start(place, @seed)
     :next_pattern => @start_next()
-    :reknit => @start(@place, @page().next_seed(@seed, unlike: @game.puzzle.chart))
+    :reknit => @reknit()
     :help => help
     :quit => {
       @is_over = true
       "Cast off. Goodbye!"
     }
+    :load(_) => never
   }
 }
 
@@ -281,6 +317,8 @@ fn Session.advice(self) -> Text {
 }
 
 fn Session.explain(self, refusal: Refusal) -> Text {
+  claim terminates
+
   chart = @game.puzzle.chart
   match refusal {
     :already_open(at) => "{chart.name(at)} is already a hole. Undo to knit it back up."

@@ -1,3 +1,15 @@
+import system { FakeDisk }
+import ./samples { file_of, kite_lines, ring_lines }
+
+fn disk_with_laces() -> FakeDisk {
+  var disk = FakeDisk.new()
+  disk.files["kite.lace"] = file_of(kite_lines).into_bytes()
+  disk.files["ring.lace"] = file_of(ring_lines).into_bytes()
+  disk
+}
+
+with Fs, Disk, FileInfo, FileControl = disk_with_laces()
+
 // With this seed, the raindrop is made by a pin at e5 and a snag at c1.
 fn raindrop() -> Session { Session(:raindrop, 1) }
 
@@ -253,4 +265,89 @@ test "the welcome, the help and the list of patterns fit in 80 columns" {
   for text in [copy welcome, session.respond("help"), session.respond("patterns")] {
     expect text.lines().all(line => line.size <= 80)
   }
+}
+
+fn Session.title_after(edit self, line: Str) -> Text { @respond(line).lines()[0] }
+
+test "a loaded lace joins the book, and counts like any other" {
+  var session = raindrop()
+  expect session.title_after("load Kite") == "Pattern 10 of 10: kite (own chart)"
+  expect session.title_after("load ring") == "Pattern 11 of 11: ring (seed 1)"
+  expect session.title_after("play 9") == "Pattern 9 of 11: snowflake (seed 1)"
+  expect session.title_after("next") == "Pattern 10 of 11: kite (own chart)"
+  expect session.title_after("play 11") == "Pattern 11 of 11: ring (seed 1)"
+  expect session.title_after("next") == "Pattern 1 of 11: raindrop (seed 2)"
+  expect session.title_after("play KITE") == "Pattern 10 of 11: kite (own chart)"
+  expect session.title_after("next") == "Pattern 11 of 11: ring (seed 2)"
+}
+
+test "every pattern is made only once the loaded ones are too" {
+  var session = raindrop()
+  _ = session.respond("load kite")
+  for number in 1..=10 {
+    _ = session.respond("play {number}")
+    expect type_the_solution(edit session).contains("every pattern") == (number == 10)
+  }
+
+  _ = session.respond("load kite")
+  _ = session.respond("play 1")
+  expect not type_the_solution(edit session).contains("every pattern")
+}
+
+test "reknit gives a drawing another chart, and leaves an own chart as it is" {
+  var session = raindrop()
+  _ = session.respond("load ring")
+  drawn = copy session.game.puzzle
+  expect session.title_after("reknit") == "Pattern 10 of 10: ring (seed 2)"
+  expect session.game.puzzle.chart != drawn.chart and session.game.puzzle.target == drawn.target
+
+  _ = session.respond("load kite")
+  _ = session.respond("pin a1")
+  before = copy session
+  expect session.respond("reknit") == "The kite has its own chart." and session == before
+}
+
+test "loading a name again reads it afresh, keeps its number and clears its mark" {
+  var session = raindrop()
+  for line in ["show", "load kite", "load ring"] {
+    _ = session.respond(line)
+    _ = type_the_solution(edit session)
+  }
+
+  Fs.files["kite.lace"] = file_of(ring_lines).into_bytes()
+  expect session.title_after("play kite") == "Pattern 10 of 11: kite (own chart)"
+  expect session.title_after("load kite") == "Pattern 10 of 11: kite (seed 1)"
+  expect session.made == [0, 10]
+}
+
+test "the list has the counts of the chart that play would start" (seed: Int) {
+  var session = Session(:raindrop, seed)
+  for line in ["load ring", "play 1", "reknit"] { _ = session.respond(line) }
+  listed = session.respond("patterns").lines()[10].words().list()[2..].join(" ")
+  _ = session.respond("play ring")
+  expect listed == "{session.game.pins_left()} {session.game.snags_left()}"
+}
+
+test "the list keeps its columns for long names and large counts" {
+  Fs.files["abcdefghij.lace"] = copy "OOOOOOOOOOO\n...........\n".repeat(10).bytes
+  var session = raindrop()
+  _ = session.respond("load abcdefghij")
+  expect session.respond("patterns").lines()[9..11]
+    == ["9  snowflake     6      5", "10 abcdefghij  110    110"]
+}
+
+test "a refused load costs nothing, even if that name is in the book" {
+  var session = raindrop()
+  _ = session.respond("load kite")
+  _ = type_the_solution(edit session)
+  before = copy session
+
+  Fs.files["kite.lace"] = copy "not a lace\n".bytes
+  expect session.respond("load kite") == "kite.lace, line 1: a stitch has to be O, o or a dot."
+  Fs.files["kite.lace"] = file_of(ring_lines).pad_end(10_001).into_bytes()
+  expect session.respond("load kite") == "kite.lace: the file has more than 10,000 bytes."
+  Fs.denied = ["kite.lace"]
+  expect session.respond("load kite") == "Can't read kite.lace."
+  expect session.respond("load Nope") == "Can't read nope.lace."
+  expect session == before
 }
