@@ -54,6 +54,17 @@ pub fn Chart.from_threads(width: Width, threads: [Threads]) -> Chart {
   Chart { width, holders: List.filled_by(threads.size, at => threads[at].holders(width, at)) }
 }
 
+pub fn Chart.threads_to(self, at: Stitch) -> Threads {
+  require at < @holders.size
+
+  above = at - @width
+  Threads {
+    left: @holders[at].any(holder => holder == above - 1),
+    upright: @holders[at].any(holder => holder == above),
+    right: @holders[at].any(holder => holder == above + 1),
+  }
+}
+
 pub fn Chart.rows(self) -> Size { @holders.size / @width }
 
 pub fn column_letter(column: Int) -> Char {

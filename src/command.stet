@@ -14,6 +14,7 @@ pub type Command =
   | next_pattern
   | reknit
   | load(Name)
+  | save(Name)
   | help
   | quit
 
@@ -43,6 +44,7 @@ pub fn parse(line: Str, chart: Chart, book: [Page]) -> Command {
     "next" => alone(:next_pattern, verb, rest)
     "reknit" => alone(:reknit, verb, rest)
     "load" => :load(parse_name(rest.join(" ")))
+    "save" => :save(parse_name(rest.join(" ")))
     "help" | "?" => alone(:help, verb, rest)
     "quit" | "q" => alone(:quit, verb, rest)
     else => fail Mistake { message: "I don't know {quoted(verb)}. Type help for the commands." }

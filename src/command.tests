@@ -72,9 +72,9 @@ test "each word and its short form give their own command" {
 
 test "a name is 1 to 10 letters in either case, and isn't one of the book's" {
   expect parsed("load K") == :load("k")
-  expect parsed("LOAD  abcdeFGHIJ ") == :load("abcdefghij")
+  expect parsed("SAVE  abcdeFGHIJ ") == :save("abcdefghij")
   name =
     each("", "elevenchars", "two words", "../kite", "kite.lace", "k9", "5", "é", "Heart", "fir")
-  expect complaint("load {name}")
+  expect complaint("{each("load", "save")} {name}")
     == "Give a name of 1 to 10 letters that isn't one of the book's nine."
 }

@@ -2,7 +2,8 @@
 import io
 import ./book { Name }
 import ./command { Mistake }
-import ./lace_file { Contents, Fault, decode, max_bytes }
+import ./lace_file { Contents, Fault, decode, encode, max_bytes }
+import ./puzzle { Puzzle }
 
 fn path_of(name: Name) -> Path { "./{name}.lace" }
 
@@ -23,4 +24,29 @@ fn read(path: Path) -> List<u8> {
 
 fn refusal(name: Name, fault: Fault) -> Mistake {
   Mistake { message: fault.message("{name}.lace") }
+}
+
+const longest_wait = 500ms  // This is for another game that's saving under the same name.
+
+// Returns what to tell the player.
+pub fn save(name: Name, puzzle: Puzzle) -> Text {
+  write_new(path_of(name), encode(puzzle)) catch e {
+    return if e.reason is :exists {
+      "{name}.lace already exists."
+    } else {
+      "Can't write {name}.lace."
+    }
+  }
+
+  "Saved {name}.lace."
+}
+
+fn write_new(path: Path, bytes: [u8]) {
+  // A name that's taken is the reason to give, even in a folder that can't be written.
+  if io.exists(path) { fail io.error(path, :exists) }
+  io.save_new(path, bytes, longest_wait) catch e {
+    // The last step, syncing the folder, can fail with the whole file already in place. That counts
+    // as saved, since removing the file could remove one that another game has just saved.
+    if e.reason is :exists or read(path) != bytes { fail e }
+  }
 }

@@ -1,6 +1,7 @@
 // The text of a .lace file: a drawing of a lace, or a lace with its own chart.
 import ./chart { Chart, Threads }
 import ./knit { Lace }
+import ./picture { slant_symbol }
 import ./puzzle { Puzzle }
 
 pub type Contents = drawing(Lace) | own_chart(Puzzle)
@@ -92,7 +93,7 @@ fn read_chart(lines: [List<u8>]) -> Puzzle {
   lace = lace_of(rows)
   threads = List.filled_by(lace.holes.size, at => {
     row = at / lace.width
-    if row == 0 { Threads {} } else { threads_to(at % lace.width, lines[2 * row - 1]) }
+    if row == 0 { Threads {} } else { read_threads(at % lace.width, lines[2 * row - 1]) }
   })
 
   Puzzle(Chart.from_threads(lace.width, threads), lace.holes)
@@ -118,7 +119,7 @@ fn line_problem(lines: [List<u8>], rows: [List<u8>], index: Size) -> Problem? {
   }
 
   for column in 0..width {
-    if threads_to(column, line) == Threads {} { return :no_thread }
+    if read_threads(column, line) == Threads {} { return :no_thread }
   }
 
   none
@@ -140,11 +141,45 @@ fn is_in_place(symbol: u8, x: Size) -> Bool {
   }
 }
 
-fn threads_to(column: Size, line: [u8]) -> Threads {
+fn read_threads(column: Size, line: [u8]) -> Threads {
   x = pitch * column
   Threads {
     left: line.get(x - 2) is some('\\' | 'X'),
     upright: line.get(x) is some('|'),
     right: line.get(x + 2) is some('/' | 'X'),
+  }
+}
+
+// Writes the chart and the target, in the form of a file with its own chart.
+pub fn encode(puzzle: Puzzle) -> List<u8> {
+  claim terminates
+
+  var bytes = List<u8>()
+  for index in 0..2 * puzzle.chart.rows() - 1 {
+    bytes.extend(written_line(puzzle, index))
+    bytes.push('\n')
+  }
+
+  bytes
+}
+
+fn written_line(puzzle: Puzzle, index: Size) -> List<u8> {
+  require index < 2 * puzzle.chart.rows() - 1
+
+  line = List.filled_by(pitch * (puzzle.chart.width - 1) + 1, x => symbol_at(puzzle, index, x))
+  copy line.trim_end_chars(line_padding)
+}
+
+fn symbol_at(puzzle: Puzzle, index: Size, x: Size) -> u8 {
+  require index < 2 * puzzle.chart.rows() - 1, x <= pitch * (puzzle.chart.width - 1)
+
+  // A line of threads is about the row below it.
+  chart = puzzle.chart
+  at = (index + 1) / 2 * chart.width + x / pitch
+  match (index % 2, x % pitch) {
+    (0, 0) => if puzzle.target[at] { 'O' } else { '.' }
+    (1, 0) => if chart.threads_to(at).upright { '|' } else { ' ' }
+    (1, 2) => slant_symbol(chart, at)[0]
+    else => ' '
   }
 }

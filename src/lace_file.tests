@@ -1,5 +1,7 @@
+import ./knit_drawing { knit_drawing }
+import ./patterns { Pattern }
 import ./picture { lace_looks, with_threads }
-import ./samples { file_of, holes, kite_lines, ring_lines }
+import ./samples { Sketch, file_of, holes, kite_lines, ring_lines }
 
 fn with_line(lines: [Text], number: Int, line: Str) -> Text {
   var changed = copy lines
@@ -119,4 +121,36 @@ test "a fault is told in one line, which fits in 80 columns on standard error to
     == "rag.lace: a lace needs at least one hole."
   expect "lace: {Fault { problem: each(Problem.all), line: 41 }.message("abcdefghij.lace")}".size
     <= 80
+}
+
+test "a puzzle is written with O, no trailing spaces, and a newline after each line" {
+  :own_chart(puzzle) = decode(kite_lines.join(" \r\n").replace("O", "o")) else panic("no chart")
+  expect encode(puzzle) == file_of(kite_lines).bytes
+}
+
+fn check_round_trip(puzzle: Puzzle) {
+  on_screen = with_threads(puzzle.chart, lace_looks(puzzle.target))[1..].map(line => "{line[4..]}")
+  expect encode(puzzle) == file_of(on_screen).bytes
+  expect decode(encode(puzzle)) == :own_chart(puzzle)
+}
+
+test "a pattern is written as it's shown, and reads back" (seed: Int) {
+  check_round_trip(each(Pattern.all).puzzle(seed))
+}
+
+test "so is a drawing" (sketch: Sketch, seed: Int) {
+  check_round_trip(knit_drawing(sketch.lace(), seed))
+}
+
+test "a damaged chart is refused, or else is read as it now stands" (damage: List<(u16, u8)>) {
+  symbols = "Oo. |/\\X\n"
+  var bytes = file_of(kite_lines).into_bytes()
+  for (at, choice) in damage.first_items(2) {
+    bytes[at % bytes.size] = symbols[choice % symbols.size]
+  }
+
+  :own_chart(puzzle) = (decode(bytes) catch _ { return }) else return
+  check_round_trip(puzzle)
+  expect encode(puzzle).split('\n').map(line => copy line)[..11]
+    == bytes.replace("o", "O").split('\n').map(line => copy line.trim_end())[..11]
 }

@@ -47,6 +47,7 @@ const help = """
     next              start the next pattern
     reknit            start this pattern on a new chart
     load kite         add kite.lace to the book, and start it
+    save kite         write this chart and its target to a new file, kite.lace
     quit         (q)  stop
 
   To draw a lace of your own, make a file such as kite.lace with 5 to 20 equal
@@ -122,7 +123,7 @@ spec fn is_obeyed(command: Command, before: Session, after: Session) -> Bool {
     :reknit if before.page().has_own_chart() => after == before
     :reknit => is_reknitted(after, before.place, before.seed, before.game.puzzle.chart)
     :quit => after.is_over and after.game == before.game
-    :load(_) => false
+    :load(_) | :save(_) => false
   }
 }
 
@@ -225,7 +226,7 @@ pub fn Session.respond(edit self, line: Str) -> Text {
 
   // A mistyped line or a refusal changes nothing, and any other line does just what it says.
   claim if parse(line, chart, book) fails _ { self == old self }
-  claim if parse(line, chart, book) returns command and command is not :load(_) {
+  claim if parse(line, chart, book) returns command and command is not :load(_) | :save(_) {
     if accepts(old @game, command) { is_obeyed(command, old self, self) } else { self == old self }
   }
 
@@ -239,13 +240,14 @@ pub fn Session.respond(edit self, line: Str) -> Text {
   command = parse(line, @game.puzzle.chart, @book) catch mistake { return mistake.message }
   match command {
     :load(name) => @add(name, folder.load(name)) catch mistake { mistake.message }
+    :save(name) => folder.save(name, @game.puzzle)
     else => @obey(command) catch refusal { @explain(refusal) }
   }
 }
 
 // A command that's about a file is left to `respond`, so that nothing here can wait.
 fn Session.obey(edit self, command: Command) -> Text {
-  proved require command is not :load(_)
+  proved require command is not :load(_) | :save(_)
   proved require if command is :choose(place) { place < @book.size }
   claim terminates
   claim succeeds == accepts(old @game, command)
@@ -269,7 +271,7 @@ fn Session.obey(edit self, command: Command) -> Text {
       @is_over = true
       "Cast off. Goodbye!"
     }
-    :load(_) => never
+    :load(_) | :save(_) => never
   }
 }
 

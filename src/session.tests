@@ -267,6 +267,10 @@ test "the welcome, the help and the list of patterns fit in 80 columns" {
   }
 }
 
+test "the help tells of loading and saving" {
+  expect help.contains("  load kite  ") and help.contains("  save kite  ")
+}
+
 fn Session.title_after(edit self, line: Str) -> Text { @respond(line).lines()[0] }
 
 test "a loaded lace joins the book, and counts like any other" {
@@ -334,6 +338,37 @@ test "the list keeps its columns for long names and large counts" {
   _ = session.respond("load abcdefghij")
   expect session.respond("patterns").lines()[9..11]
     == ["9  snowflake     6      5", "10 abcdefghij  110    110"]
+}
+
+test "a save changes nothing, and loads back without the pins and snags" {
+  var session = raindrop()
+  _ = type_the_solution(edit session)
+  before = copy session
+  expect session.respond("save Drop") == "Saved drop.lace." and session == before
+  expect session.title_after("load drop") == "Pattern 10 of 10: drop (own chart)"
+  expect session.game == raindrop().game
+}
+
+test "a refused save costs nothing, and leaves the folder as it was" {
+  var session = raindrop()
+  _ = session.respond("pin e5")
+  (before, files) = (copy session, copy Fs.files)
+  expect session.respond("save kite") == "kite.lace already exists."
+  Fs.free_bytes = each(0, 100)
+  expect session.respond("save kite") == "kite.lace already exists."
+  expect session.respond("save drop") == "Can't write drop.lace."
+  expect session == before and Fs.files == files
+}
+
+test "whichever step of a save fails, it's either made or leaves no file" {
+  var session = raindrop()
+  files = copy Fs.files
+  Fs.failing_changes = [each(0..10)]
+  if session.respond("save drop") == "Can't write drop.lace." {
+    expect Fs.files == files
+  } else {
+    expect folder.load("drop") == :own_chart(session.game.puzzle)
+  }
 }
 
 test "a refused load costs nothing, even if that name is in the book" {
