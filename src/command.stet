@@ -28,7 +28,7 @@ pub fn parse(line: Str, chart: Chart, book: [Page]) -> Command {
     every at in stitches { at < chart.holders.size }
   }
 
-  words = line.lower_ascii().replace(",", " ").words().map(word => "{word}")
+  words = words_of(line)
   verb = words.first() else return :show
   rest = words[1..]
   match verb[..] {
@@ -49,6 +49,22 @@ pub fn parse(line: Str, chart: Chart, book: [Page]) -> Command {
     "quit" | "q" => alone(:quit, verb, rest)
     else => fail Mistake { message: "I don't know {quoted(verb)}. Type help for the commands." }
   }
+}
+
+// Where the game starts: with a pattern of the book, or with a lace to load.
+pub type Opening = choose(place: Size) | load(Name)
+
+// Reads the command line's PATTERN, which is whatever may follow play or load.
+pub fn parse_opening(argument: Str, book: [Page]) -> Opening {
+  claim if succeeds and result is :choose(place) { place < book.size }
+
+  choice = words_of(argument).join(" ")
+  place = parse_pattern(choice, book) catch _ { return :load(parse_name(choice)) }
+  :choose(place)
+}
+
+fn words_of(line: Str) -> List<Text> {
+  line.lower_ascii().replace(",", " ").words().map(word => "{word}")
 }
 
 fn alone(command: Command, verb: Str, rest: [Text]) -> Command {

@@ -3,13 +3,13 @@
 // Reads the player's commands a line at a time, and prints the replies.
 import cli
 import io
-import ./patterns { Pattern }
+import system
 import ./session { Session, welcome }
 
 // Pin and snag a sweater so that it unravels into lace.
 data Options {
-  pattern: Pattern = :raindrop,  // the lace to start with
-  seed: Int?,                    // knit the same charts again
+  pattern: Text = "raindrop",  // a pattern's name or number, or a lace to load
+  seed: Int?,                  // knit the same charts again
 }
 
 Options is cli.Cli { pattern as "PATTERN" }
@@ -47,7 +47,11 @@ fn main() -> u8 {
   claim if result == 0 { play returned _ or cli.report called }
 
   options = cli.read<Options>("lace") catch e { return cli.report(e) }
-  var session = Session(options.pattern, options.seed else Random.below(fresh_seeds))
+  seed = options.seed else Random.below(fresh_seeds)
+  var session = Session.open(options.pattern, seed) catch mistake {
+    return io.report(2, "lace: {system.unquoted_line(mistake.message)}")
+  }
+
   play(edit session) catch e { return io.report(2, "lace: {e}") }
   0
 }

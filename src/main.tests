@@ -1,5 +1,8 @@
 // These tests run the real main on a simulated machine.
-import server/scenarios { becomes_true, run_command, start_command }
+import server/scenarios {
+  CommandResult, becomes_true, read_file, run_command, start_command, write_file,
+}
+import ./samples { file_of, kite_lines }
 
 fn with_tool(scene: fn()) { scenarios.run(main, autostart: false, scene) }
 
@@ -28,5 +31,60 @@ test "a wrong argument exits with 2" with scenarios {
   with_tool(() => {
     expect run_command("paisley").exit_code == 2
     expect run_command("--seed many").exit_code == 2
+  })
+}
+
+test "the command line takes whatever play or load does" with scenarios {
+  with_tool(() => {
+    write_file("kite.lace", file_of(kite_lines))
+    for pattern in ["heart", "Heart", "5"] {
+      expect run_command("{pattern} --seed 1").stdout.contains("Pattern 5 of 9: heart (seed 1)")
+    }
+
+    expect run_command("KITE").stdout.contains("Pattern 10 of 10: kite (own chart)")
+  })
+}
+
+test "a refusal on the command line goes to standard error, with no output" with scenarios {
+  with_tool(() => {
+    write_file("rag.lace", "..O..\n. O O O .\n..O.\n..O..\n..x..\n")
+    write_file("blank.lace", ".....\n".repeat(5))
+    var loose = copy kite_lines
+    loose[3] = `| /   / |       | \   \ |`
+    write_file("loose.lace", file_of(loose))
+    cases: List<(Text, Text)> = [
+      ("rag", "rag.lace, line 3: this row isn't as wide as the first."),
+      ("loose", "loose.lace, line 4: a stitch below this line has no thread."),
+      ("blank", "blank.lace: a lace needs at least one hole."),
+      ("nope", "Can't read nope.lace."),
+      ("10", "Give a name of 1 to 10 letters that isn't one of the book's nine."),
+      ("./rag", "Give a name of 1 to 10 letters that isn't one of the book's nine."),
+    ]
+
+    for (pattern, message) in cases {
+      expect run_command(pattern) == CommandResult { exit_code: 2, stderr: "lace: {message}\n" }
+    }
+  })
+}
+
+test "a puzzle that one game saves is played by the next" with scenarios {
+  with_tool(() => {
+    expect run_command("--seed 1", input: "pin e5\nsave Drop\n").stdout
+      .ends_with("Saved drop.lace.\n\n")
+    next = run_command("DROP --seed 1", input: "pin e5\nsnag c1\nnext\n").stdout
+    expect next.contains("That's the drop,") and next.contains("Pattern 1 of 10: raindrop (seed 2)")
+  })
+}
+
+test "of several games that save under one name at once, just one does" with scenarios {
+  with_tool(() => {
+    games = [1, 2, 3].map(number => start_command("{number} --seed 1"))
+    for game in games { game.type_bytes("save mine\nquit\n") }
+    for game in games { expect game.wait_for_exit(5s) == 0 }
+
+    expect games.count(game => game.stdout().contains("mine.lace already exists.")) == 2
+    winner = games.find_where(game => game.stdout().contains("Saved")) else panic("none saved")
+    _ = run_command("{winner + 1} --seed 1", input: "save again\n")
+    expect read_file("mine.lace") is some(saved) and read_file("again.lace") == saved
   })
 }

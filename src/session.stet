@@ -1,7 +1,7 @@
 // The conversation with the player: a line comes in, and lines go out.
 import ./book { Name, Page, is_from, is_stuck_on, new_book }
 import ./chart { Chart, Marks, Stitch }
-import ./command { Command, parse }
+import ./command { Command, parse, parse_opening }
 import ./folder
 import ./game { Game, Move, Refusal, is_allowed, is_made }
 import ./hint { hint_for }
@@ -132,6 +132,17 @@ pub fn Session.new(pattern: Pattern, seed: Int) -> Session {
   claim is_fresh(result, Int(pattern), seed) and result.made.is_empty()
 
   Session { book: new_book(), place: Int(pattern), seed, game: Game(pattern.puzzle(seed)) }
+}
+
+// Starts with the pattern that the command line names, or fails with a Mistake.
+pub fn Session.open(argument: Str, seed: Int) -> Session {
+  var session = Session(:raindrop, seed)
+  _ = match parse_opening(argument, session.book) {
+    :choose(place) => session.start(place, seed)
+    :load(name) => session.add(name, folder.load(name))
+  }
+
+  session
 }
 
 fn Session.page(self) -> read Page { @book[@place] }
