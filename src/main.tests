@@ -88,3 +88,68 @@ test "of several games that save under one name at once, just one does" with sce
     expect read_file("mine.lace") is some(saved) and read_file("again.lace") == saved
   })
 }
+
+// The first line and the last of each reply, after the welcome.
+fn outline(arguments: Str, typed: [Text]) -> List<Text> {
+  played = run_command(arguments, input: file_of(typed))
+  expect played.exit_code == 0 and played.stderr == ""
+  played.stdout.trim_prefix(welcome).trim().split_text("\n\n\n").map(reply => {
+    lines = reply.lines()
+    if lines.size == 1 { "{reply}" } else { "{lines[0].trim()} … {lines[lines.size - 1]}" }
+  })
+}
+
+test "a lace with its own chart is played from the command line" with scenarios {
+  with_tool(() => {
+    write_file("kite.lace", file_of(kite_lines))
+    expect outline("kite", ["snag d1", "undo", "pin g4 e5", "snag d1", "reknit", "quit"]) == [
+      "Pattern 10 of 10: kite (own chart) … Pins left: 2 of 2. Snags left: 1 of 1.",
+      "The run … Pins left: 2 of 2. Snags left: 0 of 1. Undo is free.",
+      "Pattern 10 of 10: kite (own chart) … Pins left: 2 of 2. Snags left: 1 of 1.",
+      "Pattern 10 of 10: kite (own chart) … Pins left: 0 of 2. Snags left: 1 of 1.",
+      "The run … Type next, reknit or patterns.",
+      "The kite has its own chart.",
+      "Cast off. Goodbye!",
+    ]
+  })
+}
+
+test "loaded laces follow the nine, and one may take no pins" with scenarios {
+  with_tool(() => {
+    write_file("kite.lace", file_of(kite_lines))
+    holes = "|   |   |   |   | \r\n.   o   .   .   .  \r\n".repeat(4)
+    write_file("ladder.lace", ".   .   .   .   .\r\n{holes}\r\n")
+    expect outline("9 --seed 4", ["load kite", "load ladder", "play snowflake", "next", "next"])
+      == [
+        "Pattern 9 of 9: snowflake (seed 4) … Pins left: 6 of 6. Snags left: 5 of 5.",
+        "Pattern 10 of 10: kite (own chart) … Pins left: 2 of 2. Snags left: 1 of 1.",
+        "Pattern 11 of 11: ladder (own chart) … Pins left: 0 of 0. Snags left: 1 of 1.",
+        "Pattern 9 of 11: snowflake (seed 4) … Pins left: 6 of 6. Snags left: 5 of 5.",
+        "Pattern 10 of 11: kite (own chart) … Pins left: 2 of 2. Snags left: 1 of 1.",
+        "Pattern 11 of 11: ladder (own chart) … Pins left: 0 of 0. Snags left: 1 of 1.",
+      ]
+
+    listed = "9  snowflake     6      5\n10 kite          2      1\n11 ladder        0      1"
+    typed = "load ladder\nsnag b2\npatterns\nload ladder\npatterns\n"
+    shown = run_command("kite", input: typed).stdout
+    expect shown.contains("{listed}  made\n\n") and shown.contains("{listed}\n\n")
+  })
+}
+
+test "refused loads and saves leave a move to undo, and the file as it was" with scenarios {
+  with_tool(() => {
+    write_file("kite.lace", "not a lace\n")
+    names: List<Text> = ["load heart", "load", "save ../kite", "save elevenchars", "save two words"]
+    replies = outline("Heart --seed 1", names + ["pin a1", "load nope", "save kite", "undo"])
+    expect replies[1..6].all(
+      reply => reply == "Give a name of 1 to 10 letters that isn't one of the book's nine."
+    )
+    expect replies[6..] == [
+      "Pattern 5 of 9: heart (seed 1) … Pins left: 2 of 3. Snags left: 2 of 2.",
+      "Can't read nope.lace.",
+      "kite.lace already exists.",
+      "Pattern 5 of 9: heart (seed 1) … Pins left: 3 of 3. Snags left: 2 of 2.",
+    ]
+    expect read_file("kite.lace") == "not a lace\n"
+  })
+}

@@ -13,6 +13,12 @@ PATTERNS = "raindrop wishbone trellis fir heart jellyfish butterfly owl snowflak
 CHARTS_PER_PATTERN = 10
 MOVES = 200
 
+# Drawings of the largest size. Each row of the bars takes 11 pins or 11 snags.
+DRAWINGS = {
+    "noise": ["".join(random.Random(row).choices("O.", k=11)) for row in range(20)],
+    "bars": ["O" * 11, "." * 11] * 10,
+}
+
 # What a run says of one stitch, and of several.
 EVENTS = {
     "is snagged": "are snagged",
@@ -49,7 +55,8 @@ def read_pictures(paragraph):
 def read_run(paragraph):
     """Returns what a run says of each stitch, in the words for one stitch."""
     told = {}
-    for names, words in re.findall(r"((?:[a-z]\d+ )+)([a-z]+ [a-z]+)", paragraph):
+    unwrapped = " ".join(paragraph.split())
+    for names, words in re.findall(r"((?:[a-z]\d+ )+)([a-z]+ [a-z]+)", unwrapped):
         one = next(one for one, several in EVENTS.items() if words in (one, several))
         assert (words == one) == (len(names.split()) == 1) and not told.keys() & names.split()
         told.update(dict.fromkeys(names.split(), one))
@@ -182,7 +189,11 @@ def draw_moves(model, rng):
     yield from ((verb, sorted(stitches)) for verb, stitches in model.solution.items())
 
 
-for pattern in PATTERNS:
+for pattern, drawing in DRAWINGS.items():
+    with open(f"{pattern}.lace", "w") as file:
+        file.write("\n".join(drawing))
+
+for pattern in [*PATTERNS, *DRAWINGS]:
     for seed in range(CHARTS_PER_PATTERN):
         model = Model(pattern, replies(pattern, seed, [])[0])
         moves = list(draw_moves(model, random.Random(seed)))

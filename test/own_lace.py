@@ -1,0 +1,149 @@
+#!/usr/bin/env python3
+"""Loads and saves real files with the built program, and times it on the largest laces."""
+import hashlib
+import itertools
+import os
+import random
+import re
+import resource
+import subprocess
+
+# What the program printed for the nine patterns before a lace could be loaded.
+OLD_CHARTS = "c04eb0a4e61d44788c9d1a7397666ab0bb2199c71f30aab75dea93600710496a"
+FILES = 3000
+
+
+def run(commands, *arguments, **options):
+    typed = "".join(f"{command}\n" for command in commands)
+    command = [os.environ["PROGRAM"], *arguments]
+    done = subprocess.run(
+        command, input=typed, capture_output=True, text=True, timeout=120, **options
+    )
+    assert done.returncode == 0 and all(len(line) <= 80 for line in done.stdout.splitlines())
+    return done.stdout
+
+
+def replies(commands, **options):
+    return run(commands, **options).rstrip("\n").split("\n\n\n")[1:]
+
+
+def write(name, text):
+    with open(f"{name}.lace", "w", newline="") as file:
+        file.write(text)
+
+
+def names():
+    return map("".join, itertools.product("abcdefghij", repeat=10))
+
+
+def model(text):
+    """Returns a file's rows, or its first wrong line, or 0 if it's wrong only as a whole."""
+    lines = [line.rstrip(" \r") for line in text.split("\n")]
+    while lines and not lines[-1]:
+        lines.pop()
+    has_chart = len(lines) > 1 and re.search(r"[|/\\X]", lines[1])
+    rows = []
+    for number, line in enumerate(lines, 1):
+        if has_chart and number % 2 == 0:
+            padded = line.ljust(4 * len(rows[0]) - 3)
+            is_right = re.fullmatch(r"[| ]( [/\\X ] [| ]){%d}" % (len(rows[0]) - 1), padded)
+            near = [f"  {padded}  "[x:x + 5] for x in range(0, len(padded), 4)]
+            is_held = all(n[0] in "\\X" or n[2] == "|" or n[4] in "/X" for n in near)
+            if not is_right or not is_held or number == len(lines):
+                return number
+        else:
+            rows.append(line.replace(" ", "").upper())
+            is_right = re.fullmatch(r"[Oo.](   [Oo.])*" if has_chart else r"[Oo. ]*", line)
+            if not is_right or not 5 <= len(rows[-1]) == len(rows[0]) <= 11 or len(rows) > 20:
+                return number
+    return rows if len(rows) >= 5 and "O" in "".join(rows) else 0
+
+
+def random_file(rng):
+    """A drawing or a chart of about the right size, with up to two slips."""
+    width, height = rng.randint(4, 12), rng.randint(4, 21)
+    symbols = rng.choice(["Oo..", "O" + "." * 100])
+    has_chart, lines = rng.random() < 0.6, []
+    for row in range(height):
+        if has_chart and row > 0:
+            slants = [f" {slant} " for slant in rng.choices("   /\\X", k=width - 1)] + [""]
+            lines.append("".join("| "[rng.random() < 0.01] + slant for slant in slants))
+        gap = " " * (3 if has_chart else rng.randrange(3))
+        lines.append(gap.join(rng.choices(symbols, k=width)))
+    text = rng.choice(["\n", " \r\n"]).join(lines) + "\n" * rng.randrange(3)
+    for _ in range(rng.randrange(3)):
+        at = rng.randrange(len(text))
+        text = text[:at] + rng.choice(["", *"Oo. |/\\Xx\t\r\n"]) + text[at + rng.randrange(2):]
+    return text
+
+
+def check_against_the_model():
+    rng, kinds = random.Random(1), set()
+    files = {name: random_file(rng) for name in itertools.islice(names(), FILES)}
+    for name, text in files.items():
+        write(name, text)
+    steps = ["load {0}", "save z{1}", "load z{1}"]
+    answers = replies(step.format(name, name[1:]) for name in files for step in steps)
+    for index, (name, text) in enumerate(files.items()):
+        reply, saved, again = answers[3 * index:3 * index + 3]
+        wanted = model(text)
+        assert saved == f"Saved z{name[1:]}.lace."
+        if isinstance(wanted, int):
+            start = f"{name}.lace, line {wanted}: " if wanted else f"{name}.lace: "
+            assert reply.startswith(start) and "\n" not in reply, (text, reply)
+            kinds.add("line" if wanted else "whole")
+            continue
+
+        title, pictures, allowance = reply.split("\n\n")
+        lines = pictures.splitlines()
+        split = lines[0].index("Target")
+        assert [line[split:].replace(" ", "") for line in lines[2:] if line[split:]] == wanted, text
+        assert again.split("\n\n")[1:] == [pictures, allowance], text
+        is_own = title.endswith("(own chart)")
+        kinds.add("own chart" if is_own else "drawing")
+        if is_own:
+            threads = [line[4:split - 4].rstrip() for line in lines[3::2]]
+            assert threads == [line.rstrip() for line in text.rstrip().split("\n")[1::2]], text
+    assert kinds == {"line", "whole", "own chart", "drawing"}
+
+
+def check_the_largest():
+    """Loading 120 of the largest laces and listing them takes under a second of work in all."""
+    rng = random.Random(2)
+    loads = []
+    tiles = ["O", "O.", "O" * 11 + "." * 11, "O.........."] * 15 + [""] * 60
+    for name, tile in zip(names(), tiles):
+        stitches = (tile * 220)[:220] or "".join(rng.choices("O.", k=220))
+        write(name, "\n".join(re.findall(".{11}", stitches)).ljust(10_000))
+        loads.append(f"load {name}")
+    start = os.times().children_user
+    for line in replies(loads + ["reknit", "patterns"])[-1].splitlines()[1:130]:
+        assert re.fullmatch(r"\d+ +[a-z]+ +\d+", line[:18]) and re.fullmatch(r" +\d+", line[18:25])
+    assert os.times().children_user - start < 1
+
+
+def check_odd_files():
+    os.mkfifo("pipe.lace")
+    os.mkdir("folder.lace")
+    os.symlink("nowhere.lace", "link.lace")
+    before = sorted(os.listdir())
+    for name in ["pipe", "folder", "link"]:
+        wanted = [f"Can't read {name}.lace.", f"{name}.lace already exists."]
+        assert replies([f"load {name}", f"save {name}"]) == wanted
+
+    def allow_half_a_file():
+        resource.setrlimit(resource.RLIMIT_FSIZE, (100, 100))
+
+    assert replies(["save half"], preexec_fn=allow_half_a_file) == ["Can't write half.lace."]
+    assert sorted(os.listdir()) == before
+
+
+def check_the_old_charts():
+    games = [run([f"play {number}"] + ["reknit"] * 100, "--seed", "-50") for number in range(1, 10)]
+    assert hashlib.sha256("".join(games).encode()).hexdigest() == OLD_CHARTS
+
+
+check_odd_files()
+check_against_the_model()
+check_the_largest()
+check_the_old_charts()
