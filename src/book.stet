@@ -48,7 +48,9 @@ pub fn Page.puzzle(self, seed: Int) -> Puzzle {
 
 // The pins and the snags allowed. One of the nine needn't be knitted to tell.
 pub fn Page.allowance(self, seed: Int) -> (Size, Size) {
-  claim result == (@puzzle(seed).pins_allowed(), @puzzle(seed).snags_allowed())
+  claim if @puzzle(seed) returns started {
+    result == (started.pins_allowed(), started.snags_allowed())
+  }
 
   if self is :built_in(pattern) { return (pattern.pins, pattern.snags) }
   puzzle = @puzzle(seed)

@@ -50,6 +50,7 @@ pub fn Threads.holders(self, width: Width, at: Stitch) -> List<Stitch> {
 // `threads` has an item for each stitch.
 pub fn Chart.from_threads(width: Width, threads: [Threads]) -> Chart {
   require threads.size % width == 0, threads.size <= max_rows * width
+  claim result.width == width and result.holders.size == threads.size
 
   Chart { width, holders: List.filled_by(threads.size, at => threads[at].holders(width, at)) }
 }

@@ -11,6 +11,10 @@ import ./puzzle { Puzzle }
 
 // The same seed gives the same chart.
 pub fn knit_drawing(lace: Lace, seed: Int) -> Puzzle {
+  claim never panics
+  claim terminates
+  claim result.chart.width == lace.width and result.target == lace.holes
+
   Puzzle(best_chart(lace, seed) else spare_chart(lace), lace.holes)
 }
 
@@ -30,17 +34,36 @@ data Plan { threads: List<Threads>, progress: Progress }
 // One more stitch for the plan at `plan_index`.
 data Step { plan_index: Size, threads: Threads, progress: Progress }
 
+// The numbers grow by little for each stitch, so they can't overflow.
+spec fn is_bounded(progress: Progress, stitches: Int) -> Bool {
+  0 <= progress.snags <= stitches and -100 * stitches <= progress.cost <= 100 * stitches
+}
+
 const cost_of_a_pin = 6  // Without this, most runs would be stopped by a pin and few by a merge.
 
 fn best_chart(lace: Lace, seed: Int) -> Chart? {
+  claim if result is some(chart) {
+    chart.width == lace.width and chart.holders.size == lace.holes.size
+  }
+
   var rng = random.new(seed)
   top_row = List.filled(lace.width, Threads {})
   var plans: List<Plan> = [Plan { threads: top_row, progress: Progress {} }]
   for at in lace.width..lace.holes.size {
+    invariant every plan in plans { plan.threads.size == at and is_bounded(plan.progress, at) }
+
     var longer = List<Plan>()
     for slant in Slant.all {
+      invariant every plan in longer {
+        plan.threads.size == at + 1 and is_bounded(plan.progress, at + 1)
+      }
+
       if slant != :gap and (at + 1) % lace.width == 0 { continue }
       for step in best_steps(plans, lace, at, slant, slant.random_cost(edit rng)) {
+        invariant every plan in longer {
+          plan.threads.size == at + 1 and is_bounded(plan.progress, at + 1)
+        }
+
         threads = plans[step.plan_index].threads + [step.threads]
         longer.push(Plan { threads, progress: step.progress })
       }
@@ -61,6 +84,10 @@ fn Progress.price(self) -> (Int, Int) { (@snags, @cost) }
 // The cheapest way to add the stitch `at` with `slant` on its right, for each set of features.
 fn best_steps(plans: [Plan], lace: Lace, at: Stitch, slant: Slant, slant_cost: Int) -> List<Step> {
   require lace.width <= at < lace.holes.size
+  proved require -10 <= slant_cost <= 50 and every plan in plans { is_bounded(plan.progress, at) }
+  claim every step in result {
+    step.plan_index < plans.size and is_bounded(step.progress, at + 1)
+  }
 
   var steps = List<Step>()
   for plan_index, plan in plans {

@@ -1,5 +1,5 @@
 // The text of a .lace file: a drawing of a lace, or a lace with its own chart.
-import ./chart { Chart, Threads }
+import ./chart { Chart, Threads, Width }
 import ./knit { Lace }
 import ./picture { slant_symbol }
 import ./puzzle { Puzzle }
@@ -32,6 +32,7 @@ pub fn Fault.message(self, file_name: Str) -> Text {
 }
 
 pub fn decode(bytes: [u8]) -> Contents {
+  claim never panics
   claim terminates
 
   if bytes.size > max_bytes { fail Fault { problem: :too_large } }
@@ -55,6 +56,8 @@ fn has_own_chart(lines: [List<u8>]) -> Bool {
 fn read_drawing(lines: [List<u8>]) -> Lace {
   rows = lines.map(line => line.filter(symbol => symbol != ' '))
   for row in 0..rows.size {
+    invariant are_rows(rows, row)
+
     if row_problem(rows, row) is some(problem) { fail Fault { problem, line: row + 1 } }
   }
 
@@ -64,6 +67,7 @@ fn read_drawing(lines: [List<u8>]) -> Lace {
 // Each of `rows` has one symbol for each stitch, and no spaces.
 fn row_problem(rows: [List<u8>], row: Size) -> Problem? {
   require row < rows.size
+  claim if are_rows(rows, row) { (result is none) == are_rows(rows, row + 1) }
 
   if not rows[row].all(symbol => symbol is 'O' | 'o' | '.') { return :bad_stitch }
   if row == 0 and not (5 <= rows[0].size <= 11) { return :bad_width }
@@ -71,8 +75,26 @@ fn row_problem(rows: [List<u8>], row: Size) -> Problem? {
   if row >= 20 { :too_tall } else { none }
 }
 
+// There are up to 20 equal rows of 5 to 11 stitches before `end`.
+spec fn are_rows(rows: [List<u8>], end: Int) -> Bool {
+  0 <= end <= min(rows.size, 20) and every row in 0..end {
+    5 <= rows[row].size <= 11
+      and rows[row].size == rows[0].size
+      and every symbol in rows[row] { symbol is 'O' | 'o' | '.' }
+  }
+}
+
+// The lace has a hole just where the rows have an O.
+spec fn has_the_holes(rows: [List<u8>], width: Width, holes: [Bool]) -> Bool {
+  holes.size == rows.size * width
+    and every row in rows { row.size == width }
+    and every at in 0..holes.size { holes[at] == (rows[at / width][at % width] is 'O' | 'o') }
+}
+
 fn lace_of(rows: [List<u8>]) -> Lace {
-  proved require every row in 0..rows.size { row_problem(rows, row) is none }
+  proved require are_rows(rows, rows.size)
+  claim never panics
+  claim if succeeds { has_the_holes(rows, result.width, result.holes) }
 
   if rows.size < 5 { fail Fault { problem: :too_short } }
   width = rows[0].size
@@ -87,6 +109,8 @@ const pitch = 4
 fn read_chart(lines: [List<u8>]) -> Puzzle {
   rows = List.filled_by((lines.size + 1) / 2, row => stitches_in(lines[2 * row]))
   for index in 0..lines.size {
+    invariant are_rows(rows, (index + 1) / 2)
+
     if line_problem(lines, rows, index) is some(problem) { fail Fault { problem, line: index + 1 } }
   }
 
