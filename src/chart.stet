@@ -47,10 +47,16 @@ pub fn Threads.holders(self, width: Width, at: Stitch) -> List<Stitch> {
   holders
 }
 
+// The stitch is held by just these threads, and its holders are listed from left to right.
+pub spec fn is_held_by(chart: Chart, at: Int, threads: Threads) -> Bool {
+  0 <= at < chart.holders.size and chart.holders[at] == threads.holders(chart.width, Stitch(at))
+}
+
 // `threads` has an item for each stitch.
 pub fn Chart.from_threads(width: Width, threads: [Threads]) -> Chart {
   require threads.size % width == 0, threads.size <= max_rows * width
   claim result.width == width and result.holders.size == threads.size
+  claim every at in 0..threads.size { is_held_by(result, at, threads[at]) }
 
   Chart { width, holders: List.filled_by(threads.size, at => threads[at].holders(width, at)) }
 }

@@ -2,12 +2,17 @@
 import io
 import ./book { Name }
 import ./command { Mistake }
-import ./lace_file { Contents, Fault, decode, encode, max_bytes }
+import ./lace_file { Contents, Fault, decode, encode, is_drawn_in, max_bytes }
 import ./puzzle { Puzzle }
 
 fn path_of(name: Name) -> Path { "./{name}.lace" }
 
 pub fn load(name: Name) -> Contents {
+  claim never uses files except [files.read]
+  claim if succeeds {
+    any io.read(path, _) returned bytes { path == path_of(name) and is_drawn_in(result, bytes) }
+  }
+
   bytes = read(path_of(name)) catch e {
     if e.reason is not :too_large { fail Mistake { message: "Can't read {name}.lace." } }
     fail refusal(name, Fault { problem: :too_large })
@@ -30,6 +35,13 @@ const longest_wait = 500ms  // This is for another game that's saving under the 
 
 // Returns what to tell the player.
 pub fn save(name: Name, puzzle: Puzzle) -> Text {
+  claim before io.save_new(path, bytes, _) { path == path_of(name) and bytes == encode(puzzle) }
+  claim if io.save_new returned _ { result == "Saved {name}.lace." }
+  claim if result == "Saved {name}.lace." {
+    io.save_new returned _
+      or any io.read(path, _) returned bytes { path == path_of(name) and bytes == encode(puzzle) }
+  }
+
   write_new(path_of(name), encode(puzzle)) catch e {
     return if e.reason is :exists {
       "{name}.lace already exists."

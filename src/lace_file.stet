@@ -1,5 +1,5 @@
 // The text of a .lace file: a drawing of a lace, or a lace with its own chart.
-import ./chart { Chart, Threads, Width }
+import ./chart { Chart, Threads, Width, is_held_by }
 import ./knit { Lace }
 import ./picture { slant_symbol }
 import ./puzzle { Puzzle }
@@ -31,9 +31,33 @@ pub fn Fault.message(self, file_name: Str) -> Text {
   "{place}: {@problem.message}"
 }
 
+// The lace, and its chart if it has one, are exactly as the file draws them.
+pub spec fn is_drawn_in(contents: Contents, bytes: [u8]) -> Bool {
+  lines = lines_of(bytes)
+  match contents {
+    :drawing(lace) => not has_own_chart(lines) and shows_the_lace(lines, lace)
+    :own_chart(puzzle) => has_own_chart(lines) and shows_the_puzzle(lines, puzzle)
+  }
+}
+
+spec fn shows_the_lace(lines: [List<u8>], lace: Lace) -> Bool {
+  has_the_holes(lines.map(line => line.filter(symbol => symbol != ' ')), lace.width, lace.holes)
+}
+
+spec fn shows_the_puzzle(lines: [List<u8>], puzzle: Puzzle) -> Bool {
+  chart = puzzle.chart
+  lines.size == 2 * chart.rows() - 1 and every at in 0..chart.holders.size {
+    (row, column) = (at / chart.width, at % chart.width)
+    (lines[2 * row].size + 3) / 4 == chart.width
+      and puzzle.target[at] == (lines[2 * row][4 * column] is 'O' | 'o')
+      and (row == 0 or is_held_by(chart, at, read_threads(column, lines[2 * row - 1])))
+  }
+}
+
 pub fn decode(bytes: [u8]) -> Contents {
   claim never panics
   claim terminates
+  claim if succeeds { is_drawn_in(result, bytes) }
 
   if bytes.size > max_bytes { fail Fault { problem: :too_large } }
   lines = lines_of(bytes)
@@ -44,6 +68,11 @@ const line_padding = ascii_set(" \r")
 
 // Leaves out the spaces and carriage returns that end a line, and the blank lines at the end.
 fn lines_of(bytes: [u8]) -> List<List<u8>> {
+  claim result.size <= bytes.parts('\n').size and result.last() != []
+  claim every index, part in bytes.parts('\n') {
+    part.trim_end_chars(line_padding) == (result.get(index) else [])
+  }
+
   var lines = bytes.split('\n').map(line => copy line.trim_end_chars(line_padding))
   while lines.last() is some(last) and last.is_empty() { _ = lines.pop() }
   lines
@@ -54,6 +83,8 @@ fn has_own_chart(lines: [List<u8>]) -> Bool {
 }
 
 fn read_drawing(lines: [List<u8>]) -> Lace {
+  claim if succeeds { shows_the_lace(lines, result) }
+
   rows = lines.map(line => line.filter(symbol => symbol != ' '))
   for row in 0..rows.size {
     invariant are_rows(rows, row)
@@ -107,14 +138,18 @@ fn lace_of(rows: [List<u8>]) -> Lace {
 const pitch = 4
 
 fn read_chart(lines: [List<u8>]) -> Puzzle {
+  claim if succeeds { shows_the_puzzle(lines, result) }
+
   rows = List.filled_by((lines.size + 1) / 2, row => stitches_in(lines[2 * row]))
   for index in 0..lines.size {
     invariant are_rows(rows, (index + 1) / 2)
+    invariant index == 0 or index % 2 == 1 or index < lines.size
 
     if line_problem(lines, rows, index) is some(problem) { fail Fault { problem, line: index + 1 } }
   }
 
   lace = lace_of(rows)
+  prove every at in 0..lace.holes.size { at / lace.width < rows.size }
   threads = List.filled_by(lace.holes.size, at => {
     row = at / lace.width
     if row == 0 { Threads {} } else { read_threads(at % lace.width, lines[2 * row - 1]) }
@@ -124,12 +159,29 @@ fn read_chart(lines: [List<u8>]) -> Puzzle {
 }
 
 fn stitches_in(line: [u8]) -> List<u8> {
+  claim result.size == (line.size + 3) / 4
+  claim every column, symbol in result { symbol == line[4 * column] }
+
   List.filled_by(line.size.ceil_div(pitch), column => line[pitch * column])
+}
+
+// The line has only threads in their places, and one of them comes down to each stitch.
+spec fn are_threads(line: [u8], width: Int) -> Bool {
+  line.size <= max(4 * width - 3, 0)
+    and every x, symbol in line { is_in_place(symbol, x) }
+    and every column in 0..width { read_threads(column, line) != Threads {} }
 }
 
 // Rows alternate with lines of threads.
 fn line_problem(lines: [List<u8>], rows: [List<u8>], index: Size) -> Problem? {
   require index < lines.size, rows.size == (lines.size + 1) / 2
+  proved require are_rows(rows, (index + 1) / 2)
+  claim (result is none)
+    == if index % 2 == 0 {
+      is_spaced(lines[index]) and are_rows(rows, index / 2 + 1)
+    } else {
+      index + 1 < lines.size and are_threads(lines[index], rows[0].size)
+    }
 
   line = lines[index]
   if index % 2 == 0 {
@@ -150,6 +202,8 @@ fn line_problem(lines: [List<u8>], rows: [List<u8>], index: Size) -> Problem? {
 }
 
 fn is_spaced(line: [u8]) -> Bool {
+  claim result == every x, symbol in line { (symbol != ' ') == (x % 4 == 0) }
+
   for x, symbol in line {
     if (symbol != ' ') != (x % pitch == 0) { return false }
   }

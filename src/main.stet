@@ -6,6 +6,9 @@ import io
 import system
 import ./session { Session, welcome }
 
+// No file is ever overwritten or removed, since save_new only takes a name that's free.
+claim never uses files except [files.read, io.save_new]
+
 // Pin and snag a sweater so that it unravels into lace.
 data Options {
   pattern: Text = "raindrop",  // a pattern's name or number, or a lace to load

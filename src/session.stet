@@ -127,6 +127,20 @@ spec fn is_obeyed(command: Command, before: Session, after: Session) -> Bool {
   }
 }
 
+// The session has just started this lace. It took the place of the one with its name, or else the
+// next one, and it isn't marked as made. The rest of the book is as it was.
+spec fn is_added(name: Name, contents: Contents, before: Session, after: Session) -> Bool {
+  place = before.book.find_where(page => page.name() == name) else before.book.size
+  after.place == place
+    and after.page() == :loaded(name, contents)
+    and is_fresh(after, place, before.seed)
+    and after.book.size == max(before.book.size, place + 1)
+    and every other, page in before.book { other == place or after.book[other] == page }
+    and every other: Size {
+      after.made.has(other) == (before.made.has(other) and other != place)
+    }
+}
+
 pub fn Session.new(pattern: Pattern, seed: Int) -> Session {
   claim result.book == new_book() and result.page() == :built_in(pattern)
   claim is_fresh(result, Int(pattern), seed) and result.made.is_empty()
@@ -136,6 +150,10 @@ pub fn Session.new(pattern: Pattern, seed: Int) -> Session {
 
 // Starts with the pattern that the command line names, or fails with a Mistake.
 pub fn Session.open(argument: Str, seed: Int) -> Session {
+  claim if succeeds {
+    every folder.load(name) returned contents { result.page() == :loaded(name, contents) }
+  }
+
   var session = Session(:raindrop, seed)
   _ = match parse_opening(argument, session.book) {
     :choose(place) => session.start(place, seed)
@@ -169,6 +187,7 @@ fn Session.reknit(edit self) -> Text {
 // Adds a lace to the book, or replaces the one that has its name, and starts it.
 fn Session.add(edit self, name: Name, contents: Contents) -> Text {
   claim terminates
+  claim is_added(name, contents, old self, self)
 
   page = Page.loaded(name, contents)
   place = @book.find_where(other => other.name() == name) else @book.size
@@ -239,6 +258,18 @@ pub fn Session.respond(edit self, line: Str) -> Text {
   claim if parse(line, chart, book) fails _ { self == old self }
   claim if parse(line, chart, book) returns command and command is not :load(_) | :save(_) {
     if accepts(old @game, command) { is_obeyed(command, old self, self) } else { self == old self }
+  }
+
+  // A load starts the lace that's in its file, and if it's refused it changes nothing.
+  claim if parse(line, chart, book) returns command and command is :load(name) {
+    folder.load(name) called
+      and every folder.load(_) returned contents { is_added(name, contents, old self, self) }
+      and (folder.load returned _ or self == old self)
+  }
+
+  // A save is of the present puzzle, and changes nothing.
+  claim if parse(line, chart, book) returns command and command is :save(name) {
+    self == old self and folder.save(name, @game.puzzle) returned result
   }
 
   // The reply to a move, an undo or a look at the chart ends by saying how the game now stands.
