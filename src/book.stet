@@ -2,7 +2,7 @@
 import ./chart { Chart }
 import ./knit { suits }
 import ./knit_drawing { knit_drawing }
-import ./lace_file { Contents }
+import ./lace_file { Contents, fits_a_file, is_sound }
 import ./patterns { Pattern }
 import ./puzzle { Puzzle }
 
@@ -34,10 +34,15 @@ pub spec fn is_from(puzzle: Puzzle, page: Page) -> Bool {
   }
 }
 
+pub spec fn can_be_saved(page: Page) -> Bool {
+  if page is :loaded(_, contents) { is_sound(contents) } else { true }
+}
+
 pub fn Page.puzzle(self, seed: Int) -> Puzzle {
   claim never panics
   claim terminates
   claim is_from(result, self)
+  claim if can_be_saved(self) { fits_a_file(result) }
 
   match self {
     :built_in(pattern) => pattern.puzzle(seed)

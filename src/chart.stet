@@ -47,6 +47,13 @@ pub fn Threads.holders(self, width: Width, at: Stitch) -> List<Stitch> {
   holders
 }
 
+// There's a thread, and none comes from beyond an edge.
+pub spec fn can_be_drawn(threads: Threads, column: Int, width: Int) -> Bool {
+  threads != Threads {}
+    and not (column == 0 and threads.left)
+    and not (column + 1 == width and threads.right)
+}
+
 // The stitch is held by just these threads, and its holders are listed from left to right.
 pub spec fn is_held_by(chart: Chart, at: Int, threads: Threads) -> Bool {
   0 <= at < chart.holders.size and chart.holders[at] == threads.holders(chart.width, Stitch(at))
@@ -57,6 +64,9 @@ pub fn Chart.from_threads(width: Width, threads: [Threads]) -> Chart {
   require threads.size % width == 0, threads.size <= max_rows * width
   claim result.width == width and result.holders.size == threads.size
   claim every at in 0..threads.size { is_held_by(result, at, threads[at]) }
+  claim if every at in width..threads.size { can_be_drawn(threads[at], at % width, width) } {
+    is_fully_threaded(result)
+  }
 
   Chart { width, holders: List.filled_by(threads.size, at => threads[at].holders(width, at)) }
 }
@@ -70,6 +80,21 @@ pub fn Chart.threads_to(self, at: Stitch) -> Threads {
     upright: @holders[at].any(holder => holder == above),
     right: @holders[at].any(holder => holder == above + 1),
   }
+}
+
+// A stitch below the top row has a thread, and lists its holders from left to right.
+pub spec fn is_threaded(holders: [Stitch], width: Width, at: Int) -> Bool {
+  (at < width or holders.size > 0) and every i in 1..holders.size { holders[i - 1] < holders[i] }
+}
+
+pub spec fn is_fully_threaded(chart: Chart) -> Bool {
+  every at, holders in chart.holders { is_threaded(holders, chart.width, at) }
+}
+
+// Such a stitch's threads tell all about its holders.
+pub proof fn threads_give_the_holders(chart: Chart, at: Stitch) {
+  require at < chart.holders.size, is_threaded(chart.holders[at], chart.width, at)
+  claim is_held_by(chart, at, chart.threads_to(at))
 }
 
 pub fn Chart.rows(self) -> Size { @holders.size / @width }

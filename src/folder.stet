@@ -2,13 +2,16 @@
 import io
 import ./book { Name }
 import ./command { Mistake }
-import ./lace_file { Contents, Fault, decode, encode, is_drawn_in, max_bytes }
+import ./lace_file {
+  Contents, Fault, decode, encode, fits_a_file, is_drawn_in, is_sound, max_bytes,
+}
 import ./puzzle { Puzzle }
 
 fn path_of(name: Name) -> Path { "./{name}.lace" }
 
 pub fn load(name: Name) -> Contents {
   claim never uses files except [files.read]
+  claim if succeeds { is_sound(result) }
   claim if succeeds {
     any io.read(path, _) returned bytes { path == path_of(name) and is_drawn_in(result, bytes) }
   }
@@ -35,6 +38,7 @@ const longest_wait = 500ms  // This is for another game that's saving under the 
 
 // Returns what to tell the player.
 pub fn save(name: Name, puzzle: Puzzle) -> Text {
+  proved require fits_a_file(puzzle)
   claim before io.save_new(path, bytes, _) { path == path_of(name) and bytes == encode(puzzle) }
   claim if io.save_new returned _ { result == "Saved {name}.lace." }
   claim if result == "Saved {name}.lace." {

@@ -3,7 +3,7 @@
 // It first picks the stitches that will need them. That settles, for every stitch, whether it must
 // hang from holes alone, and each row's threads can then be laid without looking at any other's.
 import random
-import ./chart { Chart, Stitch, Width, is_in_reach, max_rows }
+import ./chart { Chart, Stitch, Width, is_fully_threaded, is_in_reach, is_threaded, max_rows }
 import ./puzzle { Puzzle }
 
 // `holes` has an item for each stitch.
@@ -25,7 +25,9 @@ pub spec fn suits(puzzle: Puzzle, design: Design) -> Bool {
 // Returns none if it finds no chart that suits the design. The same seed gives the same chart.
 pub fn knit(design: Design, seed: Int, attempts: Size = max_attempts) -> Puzzle? {
   claim if result is some(puzzle) {
-    suits(puzzle, design) and splits_merges_and_crosses(puzzle.chart)
+    suits(puzzle, design)
+      and splits_merges_and_crosses(puzzle.chart)
+      and is_fully_threaded(puzzle.chart)
   }
 
   claim never panics
@@ -63,10 +65,11 @@ fn has_a_crossing(chart: Chart) -> Bool {
 
 fn has_a_merge(chart: Chart) -> Bool { chart.holders.any(holders => holders.size > 1) }
 
-// The holders of the stitches from `first` on are all within a thread's reach.
+// The holders of the stitches from `first` on are all within a thread's reach, and each stitch
+// below the top row has some.
 spec fn are_in_reach(holders: [List<Stitch>], width: Width, first: Stitch) -> Bool {
   first + holders.size <= max_rows * width and every index, above in holders {
-    every holder in above {
+    is_threaded(above, width, first + index) and every holder in above {
       holder < first + index and is_in_reach(width, holder, first + index)
     }
   }
@@ -74,7 +77,9 @@ spec fn are_in_reach(holders: [List<Stitch>], width: Width, first: Stitch) -> Bo
 
 fn propose_chart(design: Design, edit rng: random.Rng) -> Chart? {
   claim if result is some(chart) {
-    chart.width == design.lace.width and chart.holders.size == design.lace.holes.size
+    chart.width == design.lace.width
+      and chart.holders.size == design.lace.holes.size
+      and is_fully_threaded(chart)
   }
 
   lace = design.lace

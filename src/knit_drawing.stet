@@ -5,7 +5,7 @@
 // best plan for each way that the chart so far can end. That finds the best of all tidy charts
 // that merge and cross: one with a pin if there is any, and then with the fewest snags.
 import random
-import ./chart { Chart, Stitch, Threads }
+import ./chart { Chart, Stitch, Threads, Width, can_be_drawn, is_fully_threaded }
 import ./knit { Join, Lace, Slant, cost_of_a_bend, splits_merges_and_crosses }
 import ./puzzle { Puzzle }
 
@@ -14,6 +14,7 @@ pub fn knit_drawing(lace: Lace, seed: Int) -> Puzzle {
   claim never panics
   claim terminates
   claim result.chart.width == lace.width and result.target == lace.holes
+  claim if lace.width >= 4 { is_fully_threaded(result.chart) }
 
   Puzzle(best_chart(lace, seed) else spare_chart(lace), lace.holes)
 }
@@ -39,30 +40,34 @@ spec fn is_bounded(progress: Progress, stitches: Int) -> Bool {
   0 <= progress.snags <= stitches and -100 * stitches <= progress.cost <= 100 * stitches
 }
 
+// The plan has threads for each stitch before `end`, and none leans out at the left edge.
+spec fn ends_before(plan: Plan, width: Width, end: Int) -> Bool {
+  plan.threads.size == end
+    and every at in width..end { can_be_drawn(plan.threads[at], at % width, width) }
+    and (end % width != 0 or plan.progress.last == :gap)
+    and is_bounded(plan.progress, end)
+}
+
 const cost_of_a_pin = 6  // Without this, most runs would be stopped by a pin and few by a merge.
 
 fn best_chart(lace: Lace, seed: Int) -> Chart? {
   claim if result is some(chart) {
-    chart.width == lace.width and chart.holders.size == lace.holes.size
+    chart.width == lace.width and chart.holders.size == lace.holes.size and is_fully_threaded(chart)
   }
 
   var rng = random.new(seed)
   top_row = List.filled(lace.width, Threads {})
   var plans: List<Plan> = [Plan { threads: top_row, progress: Progress {} }]
   for at in lace.width..lace.holes.size {
-    invariant every plan in plans { plan.threads.size == at and is_bounded(plan.progress, at) }
+    invariant every plan in plans { ends_before(plan, lace.width, at) }
 
     var longer = List<Plan>()
     for slant in Slant.all {
-      invariant every plan in longer {
-        plan.threads.size == at + 1 and is_bounded(plan.progress, at + 1)
-      }
+      invariant every plan in longer { ends_before(plan, lace.width, at + 1) }
 
       if slant != :gap and (at + 1) % lace.width == 0 { continue }
       for step in best_steps(plans, lace, at, slant, slant.random_cost(edit rng)) {
-        invariant every plan in longer {
-          plan.threads.size == at + 1 and is_bounded(plan.progress, at + 1)
-        }
+        invariant every plan in longer { ends_before(plan, lace.width, at + 1) }
 
         threads = plans[step.plan_index].threads + [step.threads]
         longer.push(Plan { threads, progress: step.progress })
@@ -84,9 +89,14 @@ fn Progress.price(self) -> (Int, Int) { (@snags, @cost) }
 // The cheapest way to add the stitch `at` with `slant` on its right, for each set of features.
 fn best_steps(plans: [Plan], lace: Lace, at: Stitch, slant: Slant, slant_cost: Int) -> List<Step> {
   require lace.width <= at < lace.holes.size
-  proved require -10 <= slant_cost <= 50 and every plan in plans { is_bounded(plan.progress, at) }
+  proved require -10 <= slant_cost <= 50
+    and every plan in plans { ends_before(plan, lace.width, at) }
+  proved require slant == :gap or (at + 1) % lace.width != 0
   claim every step in result {
-    step.plan_index < plans.size and is_bounded(step.progress, at + 1)
+    step.plan_index < plans.size
+      and is_bounded(step.progress, at + 1)
+      and step.progress.last == slant
+      and can_be_drawn(step.threads, at % lace.width, lace.width)
   }
 
   var steps = List<Step>()

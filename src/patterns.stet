@@ -1,5 +1,7 @@
 // The nine patterns that the book comes with, from the easiest to the hardest.
+import ./chart { is_fully_threaded }
 import ./knit { Design, Lace, knit, max_attempts, suits }
+import ./lace_file { fits_a_file }
 import ./puzzle { Puzzle }
 
 pub table Pattern | pins: Size | snags: Size {
@@ -18,8 +20,14 @@ pub table Pattern | pins: Size | snags: Size {
 // stops the build and never a game. A new one may need more pins or snags than it seems to.
 const designs: List<Design> = Pattern.all.map(pattern => pattern.read_design())
 
-const spares: List<Puzzle> =
-  designs.map(design => knit(design, 0) else panic("a pattern can't be knitted"))
+type Spare { puzzle: Puzzle }
+  claim is_fully_threaded(@puzzle.chart)
+
+const spares: List<Spare> = designs.map(design => knit_spare(design))
+
+fn knit_spare(design: Design) -> Spare {
+  Spare { puzzle: knit(design, 0) else panic("a pattern can't be knitted") }
+}
 
 pub fn Pattern.design(self) -> read Design { designs[Int(self)] }
 
@@ -28,10 +36,10 @@ pub fn Pattern.design(self) -> read Design { designs[Int(self)] }
 pub fn Pattern.puzzle(self, seed: Int, attempts: Size = max_attempts) -> Puzzle {
   claim never panics
   claim terminates
-  claim suits(result, @design())
+  claim suits(result, @design()) and fits_a_file(result)
   claim result.pins_allowed() == @pins and result.snags_allowed() == @snags
 
-  knit(@design(), seed, attempts) else spares[Int(self)]
+  knit(@design(), seed, attempts) else spares[Int(self)].puzzle
 }
 
 fn Pattern.read_design(self) -> Design {

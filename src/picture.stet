@@ -90,7 +90,7 @@ proof fn evenly_spaced(symbols: [[u8]], spacing: [u8]) {
 }
 
 // The threads between the stitch above `at` and the next one, and the two stitches below them.
-pub fn slant_symbol(chart: Chart, at: Stitch) -> Str {
+fn slant_symbol(chart: Chart, at: Stitch) -> Str {
   require chart.width <= at < chart.holders.size - 1
 
   above = Stitch(at - chart.width)

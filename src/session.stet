@@ -1,11 +1,11 @@
 // The conversation with the player: a line comes in, and lines go out.
-import ./book { Name, Page, is_from, is_stuck_on, new_book }
+import ./book { Name, Page, can_be_saved, is_from, is_stuck_on, new_book }
 import ./chart { Chart, Marks, Stitch }
 import ./command { Command, parse, parse_opening }
 import ./folder
 import ./game { Game, Move, Refusal, is_allowed, is_made }
 import ./hint { hint_for }
-import ./lace_file { Contents }
+import ./lace_file { Contents, fits_a_file, is_sound }
 import ./patterns { Pattern }
 import ./picture {
   compact, game_looks, lace_looks, on_a_sweater, side_by_side, titled, with_threads,
@@ -65,6 +65,7 @@ pub type Session {
 }
   // The game's target is the lace of the pattern that it's named for.
   claim @place < @book.size and is_from(@game.puzzle, @book[@place])
+  claim fits_a_file(@game.puzzle) and every page in @book { can_be_saved(page) }
   claim @made.all_distinct(place => place) and @made.all(place => place < @book.size)
   // A pattern is only marked as made while its lace is matched exactly, and it then stays marked
   // until it's loaded again.
@@ -186,6 +187,7 @@ fn Session.reknit(edit self) -> Text {
 
 // Adds a lace to the book, or replaces the one that has its name, and starts it.
 fn Session.add(edit self, name: Name, contents: Contents) -> Text {
+  proved require is_sound(contents)
   claim terminates
   claim is_added(name, contents, old self, self)
 
