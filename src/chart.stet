@@ -91,12 +91,6 @@ pub spec fn is_fully_threaded(chart: Chart) -> Bool {
   every at, holders in chart.holders { is_threaded(holders, chart.width, at) }
 }
 
-// Such a stitch's threads tell all about its holders.
-pub proof fn threads_give_the_holders(chart: Chart, at: Stitch) {
-  require at < chart.holders.size, is_threaded(chart.holders[at], chart.width, at)
-  claim is_held_by(chart, at, chart.threads_to(at))
-}
-
 pub fn Chart.rows(self) -> Size { @holders.size / @width }
 
 pub fn column_letter(column: Int) -> Char {

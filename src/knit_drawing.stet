@@ -63,12 +63,8 @@ fn best_chart(lace: Lace, seed: Int) -> Chart? {
 
     var longer = List<Plan>()
     for slant in Slant.all {
-      invariant every plan in longer { ends_before(plan, lace.width, at + 1) }
-
       if slant != :gap and (at + 1) % lace.width == 0 { continue }
       for step in best_steps(plans, lace, at, slant, slant.random_cost(edit rng)) {
-        invariant every plan in longer { ends_before(plan, lace.width, at + 1) }
-
         threads = plans[step.plan_index].threads + [step.threads]
         longer.push(Plan { threads, progress: step.progress })
       }

@@ -2,9 +2,7 @@
 // one.
 part lace_file_writer
 
-import ./chart {
-  Chart, Threads, Width, can_be_drawn, is_fully_threaded, is_held_by, threads_give_the_holders,
-}
+import ./chart { Chart, Threads, Width, can_be_drawn, is_fully_threaded, is_held_by }
 import ./knit { Lace }
 import ./puzzle { Puzzle, the_allowance_is_the_fewest, the_solution_makes_the_target }
 
@@ -213,7 +211,6 @@ fn read_chart(lines: [List<u8>]) -> Puzzle {
   }
 
   lace = lace_of(rows)
-  prove every at in 0..lace.holes.size { at / lace.width < rows.size }
   threads = List.filled_by(lace.holes.size, at => {
     row = at / lace.width
     if row == 0 { Threads {} } else { read_threads(at % lace.width, lines[2 * row - 1]) }

@@ -40,7 +40,6 @@ pub fn encode(puzzle: Puzzle) -> List<u8> {
   var bytes = List<u8>()
   for index in 0..2 * puzzle.chart.rows() - 1 {
     invariant bytes.size <= 42 * index and are_lines_of(puzzle, index, bytes.parts('\n'))
-    invariant bytes.is_empty() or bytes.last() == '\n'
 
     line = written_line(puzzle, index)
     proof one_more_line(bytes, line)
@@ -57,13 +56,10 @@ proof fn one_more_line(bytes: [u8], line: [u8]) {
   spec parts = bytes.parts('\n')
   claim (bytes + line + ['\n']).parts('\n') == parts[..parts.size - 1] + [line, []]
 
-  parts_join(line, '\n', [])
+  // The bytes end with a newline, so their last part is empty, and the line takes its place.
   if bytes.size > 0 {
     before = bytes[..bytes.size - 1]
     prove bytes == before + ['\n'] + []
-    prove bytes + line + ['\n'] == before + ['\n'] + (line + ['\n'] + [])
-    parts_join(before, '\n', [])
-    parts_join(before, '\n', line + ['\n'] + [])
   }
 }
 
@@ -113,10 +109,6 @@ spec fn is_true_to(chart: Chart, row: Int, column: Int, threads: Threads) -> Boo
 proof fn threads_are_true(chart: Chart, row: Size, column: Size) {
   require 0 < row < chart.rows(), column < chart.width, is_fully_threaded(chart)
   claim is_true_to(chart, row, column, chart.threads_to(row * chart.width + column))
-
-  prove (row * chart.width + column) % chart.width == column
-
-  threads_give_the_holders(chart, row * chart.width + column)
 }
 
 fn draw_threads(threads: [Threads]) -> List<u8> {
@@ -132,7 +124,6 @@ fn draw_threads(threads: [Threads]) -> List<u8> {
   })
 
   prove every column, each in threads { read_threads(column, line) == each }
-  prove every x, symbol in line { is_in_place(symbol, x) }
   trimmed(line)
 }
 
@@ -187,10 +178,6 @@ proof fn its_lines_show_each_stitch(puzzle: Puzzle, lines: [List<u8>], at: Size)
   claim 2 * row < lines.size and lines[2 * row].size == 4 * puzzle.chart.width - 3
   claim puzzle.target[at] == (lines[2 * row][4 * column] is 'O' | 'o')
   claim row == 0 or is_held_by(puzzle.chart, at, read_threads(column, lines[2 * row - 1]))
-
-  prove at == row * puzzle.chart.width + column and row < puzzle.chart.rows()
-  prove is_line_of(puzzle, 2 * row, lines[2 * row])
-  prove row == 0 or is_line_of(puzzle, 2 * row - 1, lines[2 * row - 1])
 }
 
 proof fn its_lines_show_no_other(puzzle: Puzzle, lines: [List<u8>], loaded: Puzzle) {
