@@ -98,6 +98,11 @@ spec fn is_on_the_same_chart(before: Session, after: Session) -> Bool {
     and after.is_over == before.is_over
 }
 
+// The book has the same pages, and none has lost its mark.
+spec fn is_book_kept(before: Session, after: Session) -> Bool {
+  after.book == before.book and every place in before.made { after.made.has(place) }
+}
+
 // Whether the game accepts a command.
 spec fn accepts(game: Game, command: Command) -> Bool {
   match command {
@@ -109,7 +114,7 @@ spec fn accepts(game: Game, command: Command) -> Bool {
 
 // All that a command does once it's accepted, unless it's about a file.
 spec fn is_obeyed(command: Command, before: Session, after: Session) -> Bool {
-  after.book == before.book and match command {
+  is_book_kept(before, after) and match command {
     :move(move) => is_on_the_same_chart(before, after)
       and is_made(move, before.game.marks, after.game.marks)
       and after.game.past == before.game.past + [before.game.marks]
