@@ -1,7 +1,9 @@
 # Notes
 
 ## Open questions
-None.
+- The ticket doesn't say what to do if NAME.lace is a symbolic link. The program may touch only the
+  .lace files in the current folder, so a link that leads to any other file gets `Can't read`, and
+  the runtime says why on standard error. To follow it, the program would need to read anywhere.
 
 ## Rules that must always hold
 1. A stitch comes loose exactly when it is snagged or everything holding it has let go.
@@ -38,12 +40,19 @@ None.
 - Every pattern is open from the start. Those that were made are marked until the program ends, or
   until their name is loaded again. Marks and moves are never saved.
 - No drawing is refused as too hard. Its chart splits, merges and crosses, and lets the run do the
-  work: a drawing of one of the book's laces takes at least one pin, and no more snags than there.
-- Only `load` reads a file. `play` and `next` start a loaded lace as it was read.
+  work: of the charts that the knitter can lay, it takes a pin if any does, and then the fewest
+  snags. So a drawing of one of the book's laces takes a pin, and no more snags than there.
+- `play` and `next` start a loaded lace as it was read. A load, like them, drops the game in
+  progress.
+- A folder or a pipe with a lace's name can't be read. To `save`, it already exists, as does any
+  link.
+- If the disk fails once the whole file is in place, that counts as saved.
+- The command line tries PATTERN as `play` would, and then as `load` would, whose refusal it gives.
 - A bad file is refused for its size first, then for its first wrong line, and last for having too
   few rows or no hole. The first row sets the width. A 21st row is a wrong line, and so is a line of
   threads with no row below it.
 - The game ends with 0 at `quit` or at the end of the input, won or not. A wrong argument, a PATTERN
   that's refused, or input that can't be read, ends it with 2. Output that can't be written ends it
   with 101, or quietly with 141 if that's a closed pipe.
+- A reply takes under a second, even for the largest lace.
 - It prints whole lines, with no prompt. They fit in 80 columns, unless one quotes a long mistake.

@@ -1,16 +1,19 @@
 # Lace from One Snag
 
-A chain reaction puzzle for the terminal. Pin a few stitches and snag others, so that a plain sweater
-unravels into lace. There are nine patterns, and each can be knitted on many different charts.
+A chain reaction puzzle for the terminal. Pin a few stitches and snag others, so that a plain
+sweater unravels into lace. There are nine patterns, and each can be knitted on many different
+charts. You can also draw your own lace, and save a puzzle to pass on.
 
     stet build
     tmp/main                # starts with the first pattern, on a fresh chart
-    tmp/main heart          # starts with the one that you name
+    tmp/main heart          # starts with the one that you name or number
+    tmp/main kite           # loads kite.lace, and starts with that
     tmp/main --seed 1       # knits the chart below
 
 ## How to play
 Each stitch (`.`) is held by the threads that come down to it. It lets go when you snag it, or when
-everything holding it has let go, but never while it's pinned. Make the holes (`O`) match the target.
+everything holding it has let go, but never while it's pinned. Make the holes (`O`) match the
+target.
 
         Chart                  Target
         a   b   c   d   e      a b c d e
@@ -38,7 +41,37 @@ Type `snag c1`, and the run splits three ways, but one branch slips through the 
 | `show`, or an empty line | Shows the chart and the target |
 | `patterns`, `play heart`, `next` | Lists the patterns, or starts one |
 | `reknit` | Starts this pattern on a new chart |
+| `load kite` | Adds kite.lace to the book until the program ends, and starts it |
+| `save kite` | Writes this chart and its target to kite.lace, unless that exists |
 | `help`, `quit` | Explains the game, or ends it |
+
+## Your own lace
+A name is 1 to 10 letters, a to z in either case, and isn't one of the book's nine. In lower case,
+it stands for NAME.lace in the current folder. The file has 5 to 20 equal rows of 5 to 11 stitches,
+with `O` or `o` for a hole and `.` for a whole stitch. It needs at least one hole, and has at most
+10,000 bytes. Spaces and carriage returns that end a line are ignored, and so are blank lines at the
+end.
+
+    A drawing       A lace with its own chart
+    . . O . .       .   .   O   .   .
+    . O . O .       |   | /   X   \ |
+    . O . O .       .   O   .   O   .
+    . . O . .       |   |   |   |   |
+    . . . . .       .   O   .   O   .
+                    |     X     |   |
+                    .   .   O   .   .
+                    |   |   | / |   |
+                    .   .   .   .   .
+
+- A **drawing** has only rows, and spaces don't matter. The program knits a chart for it, and allows
+  the fewest pins and snags that make it on that chart, which may vary by seed.
+- A file whose second line has `|`, `/`, `\` or `X` has its **own chart**, which is what `save`
+  writes. Its rows have no indent and three spaces between stitches, and alternate with lines of
+  threads, as on the screen. Every stitch below the top row needs a thread. It can't be reknitted.
+
+Loading a name again reads the file afresh, keeps its number and clears its `made` mark. A bad file
+is refused with what's wrong, and its first wrong line. On the command line, a refusal goes to
+standard error, and the exit code is 2.
 
 ## What's proved
 These hold for every target, on every chart of up to 26 columns and 99 rows whose threads each go
@@ -62,17 +95,29 @@ down one row and over at most one column. No other chart can be made.
 - A refused move changes nothing, and undoing a move gives back the game exactly as it was.
 
 **The conversation**
-- Lines are read until you quit, or the input ends or can't be read. Each is answered, and the answer
-  is printed. No argument or line crashes the program, so long as it has memory and can write its
-  output.
+- Lines are read until you quit, or the input ends or can't be read. Each is answered, and the
+  answer is printed. No argument or line crashes the program, so long as it has memory and can write
+  its output.
 - A mistyped line, a refusal, `hint`, `show`, `patterns` and `help` change nothing. `play`, `next`
   and `reknit` start a plain sweater, with that pattern's lace as its target.
-- `reknit` changes the chart, unless the next hundred seeds all give that same one.
+- `reknit` changes the chart, unless the next hundred seeds all give that same one. On a lace with
+  its own chart, it changes nothing.
 - If a move sets off a run, its reply starts with that run, and then has the comparison.
 - A stitch's printed name is read as that stitch, and a list of names as just those stitches.
 - The reply to a move that's made, an undo or `show` ends by announcing a win if the holes match the
   target, and otherwise with how many pins and snags are left. A pattern is marked as made exactly
-  when a move has matched it.
+  when a move has matched it, and only a load of its name clears the mark.
+
+**Loading and saving**
+- A lace that loads has just the holes that its file draws, and just its threads if it has its own
+  chart. It's started on a plain sweater, so all of the above holds: it can be made with the pins
+  and snags allowed.
+- It takes the place of the lace with its name, or else the next number, and isn't marked as made.
+  The rest of the book stays as it was.
+- A refused load changes nothing in the game or the book, and nor does any save.
+- A save writes the present puzzle. Whichever puzzle that is, the bytes are accepted when they're
+  read back, and give the same chart, target, pins and snags allowed.
+- The program changes files only by the library's `save_new`, which refuses a name that's taken.
 
 **The pictures**
 - The picture of a chart shows every thread and no other, and has each stitch under its column's
@@ -83,15 +128,23 @@ down one row and over at most one column. No other chart can be made.
   that were snagged, let go, were saved by a pin or hung on by another thread.
 
 ## What's only tested or checked
-- That a chart takes just its pattern's number of pins and snags, and has a split, a merge and a
-  crossing, is checked each time that one is knitted. If the knitter gives up, you get a spare chart
-  that the build knitted and checked. That no seed needs the spare, and that `reknit` finds another
-  chart within its hundred seeds, are only tested, on a sample of seeds.
+- That a chart for one of the nine takes just its pattern's number of pins and snags, and has a
+  split, a merge and a crossing, is checked each time that one is knitted. If the knitter gives up,
+  you get a spare chart that the build knitted and checked. That no seed needs the spare, and that
+  `reknit` finds another chart within its hundred seeds, are only tested, on a sample of seeds.
+- That a drawing's chart has a split, a merge and a crossing is checked each time too. Failing that,
+  you'd get a plain spare chart, which is tested at every size. That no drawing needs it, that
+  `reknit` finds another chart, and that a drawing of one of the book's laces takes a pin and no
+  more snags than there, are only tested, on samples.
+- That every good drawing loads, that every bad file is refused, and which line is blamed, are only
+  tested. One test compares 3,000 files with a separate model of the format.
+- That a failed save leaves no part of a file, and that just one of several games can save under a
+  name, rest on the library, and are only tested. So is the speed, on the largest laces.
 - Splitting a line into words, and which word is which command, are only tested. So are reading the
   book's drawings, the arguments and the exit codes.
 - Putting single pictures and stories together into a board, a run or a comparison is only tested:
   which ones are shown, how they stand side by side, and that they fit in 80 columns. So are the
   words of a title, a run, a hint, a refusal and the list of patterns, and the drawing of the
   finished sweater.
-- One test wins 1,800 charts from nothing but the built program's output. Another makes 18,000
+- One test wins 1,800 charts from nothing but the built program's output. Another makes 22,000
   random moves, and checks each reply against a separate model of the rules.
