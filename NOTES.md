@@ -1,9 +1,10 @@
 # Notes
 
 ## Open questions
-- The ticket doesn't say what to do if NAME.lace is a symbolic link. The program may touch only the
-  .lace files in the current folder, so a link that leads to any other file gets `Can't read`, and
-  the runtime says why on standard error. To follow it, the program would need to read anywhere.
+- What should happen if a lace's `pins` line gives fewer pins than its chart needs? Taken at its
+  word, it would break rules 4 and 9. So the lace loads, and on such a chart it allows the fewest
+  pins that make it. `Pins left` and `patterns` show that number, and `save` keeps the line's own.
+  Refusing the file wouldn't do for a drawing, which needs more pins on some seeds than on others.
 
 ## Rules that must always hold
 1. A stitch comes loose exactly when it is snagged or everything holding it has let go.
@@ -18,10 +19,15 @@
 9. Every lace that loads is my target exactly as drawn, and can be made with the pins and snags
    allowed.
 10. A refused load or save costs me nothing.
+11. A `pins` line changes neither the target nor the snags allowed, and a drawing gets the same
+    chart for each seed as it does without it.
+12. The book's nine, and every file without that line, allow the fewest pins that make the target,
+    and are saved without the line.
 
 ## Other rules
 - The top row hangs from the needle, which never lets go, so only a snag drops a stitch there.
-- The pins and snags allowed are the fewest that make the target, so a chart has one solution.
+- The snags allowed are the fewest that make the target. A chart has one solution, apart from spare
+  pins in stitches that the target leaves whole.
 - A thread goes down one row, and over at most one column.
 - Any stitch can be snagged or pinned, in any row, unless it's already a hole or has a pin in it.
 - A run starts as soon as its snag is made, so a pin has to be there first.
@@ -32,6 +38,8 @@
   goes on.
 - A reset can be undone. Starting a pattern or a new chart can't, and clears the moves to undo.
 - Following the hints wins from any position, and they cost nothing.
+- `hint` passes over spare pins while the pins left cover those still to be placed. Once they don't,
+  it names the earliest pin that isn't needed, whether that's a spare one or in one of the holes.
 - A pattern and a seed always give the same chart, and two seeds may happen to give the same one.
   `reknit` moves on to the first later seed that changes the chart, and tries at most 100. After the
   last pattern, `next` goes back to the first and reknits that.
@@ -46,11 +54,14 @@
   progress.
 - A folder or a pipe with a lace's name can't be read. To `save`, it already exists, as does any
   link.
+- A link that leads to anything but a .lace file in the current folder gets `Can't read`, and the
+  runtime says why on standard error.
+- `save` writes the number of pins with no leading zero.
 - If the disk fails once the whole file is in place, that counts as saved.
 - The command line tries PATTERN as `play` would, and then as `load` would, whose refusal it gives.
 - A bad file is refused for its size first, then for its first wrong line, and last for having too
   few rows or no hole. The first row sets the width. A 21st row is a wrong line, and so is a line of
-  threads with no row below it.
+  threads with no row below it, or a blank line before the `pins` line.
 - The game ends with 0 at `quit` or at the end of the input, won or not. A wrong argument, a PATTERN
   that's refused, or input that can't be read, ends it with 2. Output that can't be written ends it
   with 101, or quietly with 141 if that's a closed pipe.
