@@ -18,7 +18,7 @@ pub type Game {
   claim every method { @puzzle == old @puzzle }
 
 spec fn is_within_allowance(puzzle: Puzzle, marks: Marks) -> Bool {
-  marks.pins.size <= puzzle.solution.pins.size and marks.snags.size <= puzzle.solution.snags.size
+  marks.pins.size <= puzzle.pins_allowed() and marks.snags.size <= puzzle.solution.snags.size
 }
 
 // Each mark is on the chart, and no stitch has two.
@@ -115,7 +115,7 @@ pub spec fn is_allowed(game: Game, move: Move) -> Bool {
   marks = game.marks
   match move {
     :pin(stitches) => stitches.all(at => is_untouched(game, at))
-      and marks.pins.size + stitches.size <= game.puzzle.solution.pins.size
+      and marks.pins.size + stitches.size <= game.puzzle.pins_allowed()
     :snag(stitches) => stitches.all(at => is_untouched(game, at))
       and marks.snags.size + stitches.size <= game.puzzle.solution.snags.size
     :unpin(stitches) => stitches.all(at => marks.pins.has(at))

@@ -35,6 +35,18 @@ test "the pins and snags run out" {
   expect game.pins_left() == 1 and game.snags_left() == 2
 }
 
+test "a chosen number of pins runs out too, and a win needn't use them all" {
+  var game = Game(sample_game().puzzle.with_pins(3))
+  expect game.play(:pin([6, 7, 9, 10])) fails :too_few_pins
+  game.play(:pin([6, 7]))
+  game.play(:snag([0, 1]))
+  expect game.is_won() and game.pins_left() == 1
+
+  game.play(:pin([2]))
+  expect game.is_won()
+  expect game.play(:pin([5])) fails :too_few_pins
+}
+
 test "a reset can be undone" {
   var game = sample_game()
   expect game.undo() fails :nothing_to_undo

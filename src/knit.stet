@@ -18,6 +18,7 @@ pub const max_attempts = 10_000
 pub spec fn suits(puzzle: Puzzle, design: Design) -> Bool {
   puzzle.chart.width == design.lace.width
     and puzzle.target == design.lace.holes
+    and puzzle.chosen_pins is none
     and puzzle.pins_allowed() == design.pins
     and puzzle.snags_allowed() == design.snags
 }

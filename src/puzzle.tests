@@ -21,3 +21,13 @@ test "any target can be made on any chart" (holds: Holds, target: [Bool; 12]) {
   puzzle = Puzzle(chart_of(holds), copy target[..])
   expect puzzle.chart.unravel(puzzle.solution) == target[..]
 }
+
+test "a chosen number of pins is allowed, unless it's too few to make the target" {
+  plain = Puzzle(swatch(), target_with([0, 2, 3, 5]))
+  expect plain.pins_allowed() == 2
+
+  (chosen, allowed) = each((0, 2), (1, 2), (2, 2), (3, 3), (99, 99))
+  puzzle = plain.with_pins(PinCount(chosen))
+  expect puzzle.pins_allowed() == allowed and puzzle.snags_allowed() == 2
+  expect puzzle.chart == plain.chart and puzzle.target == plain.target
+}

@@ -234,7 +234,8 @@ pub fn Session.board(self) -> Text {
 
 fn Session.status(self) -> Text {
   spec solution = @game.puzzle.solution
-  spec pin_count = "{solution.pins.size - @game.marks.pins.size} of {solution.pins.size}"
+  spec allowed = @game.puzzle.pins_allowed()
+  spec pin_count = "{allowed - @game.marks.pins.size} of {allowed}"
   spec snag_count = "{solution.snags.size - @game.marks.snags.size} of {solution.snags.size}"
 
   // A win is announced exactly when the holes match the target.
