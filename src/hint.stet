@@ -5,7 +5,8 @@ import ./puzzle { a_chart_has_one_solution, the_solution_makes_the_target }
 
 pub type Hint = undo(mistake: Stitch) | unpin(Stitch) | pin(Stitch) | snag(Stitch) | already_won
 
-// Only the solution makes the target, so any other mark is a mistake.
+// Only the solution makes the target, so any other mark is a mistake. The exception is a spare pin
+// in a stitch that the target leaves whole, so long as there are enough pins left to finish.
 pub fn hint_for(game: Game) -> Hint {
   claim (result == :already_won) == game.is_won()
   claim (result is :undo(_)) == has_to_go_back(game)
@@ -16,7 +17,7 @@ pub fn hint_for(game: Game) -> Hint {
   marks = game.marks
   solution = game.puzzle.solution
   if first_not_in(marks.snags, solution.snags) is some(at) { return :undo(at) }
-  if first_not_in(marks.pins, solution.pins) is some(at) {
+  if first_stray_pin(game) is some(at) {
     // After a snag, pulling the pin out could let a run go too far.
     return if marks.snags.is_empty() { :unpin(at) } else { :undo(at) }
   }
@@ -26,6 +27,18 @@ pub fn hint_for(game: Game) -> Hint {
   if first_not_in(solution.pins, marks.pins) is some(at) { return :pin(at) }
   if first_not_in(solution.snags, marks.snags) is some(at) { return :snag(at) }
   :already_won
+}
+
+fn first_stray_pin(game: Game) -> Stitch? {
+  claim (result is none) == are_pins_in_place(game)
+  claim if result is some(at) { is_stray(game, at) }
+
+  (placed, needed) = (game.marks.pins, game.puzzle.solution.pins)
+  if game.pins_left() < needed.count(at => not placed.has(at)) {
+    return first_not_in(placed, needed)
+  }
+
+  placed.first_where(at => game.puzzle.target[at])
 }
 
 fn first_not_in(stitches: [Stitch], others: [Stitch]) -> Stitch? {
@@ -38,9 +51,9 @@ spec fn is_good_advice(game: Game, hint: Hint) -> Bool {
   solution = game.puzzle.solution
   match hint {
     :undo(at) => (marks.snags.has(at) and not solution.snags.has(at))
-      or (marks.pins.has(at) and not solution.pins.has(at))
+      or is_stray(game, at)
       or (solution.pins.has(at) and game.open().get(at) == true)
-    :unpin(at) => marks.pins.has(at) and not solution.pins.has(at)
+    :unpin(at) => is_stray(game, at)
     :pin(at) => is_on_course(game) and solution.pins.has(at) and not marks.pins.has(at)
     :snag(at) => is_on_course(game)
       and solution.snags.has(at)
@@ -52,11 +65,28 @@ spec fn is_good_advice(game: Game, hint: Hint) -> Bool {
 
 spec fn has_all(stitches: [Stitch], wanted: [Stitch]) -> Bool { wanted.all(at => stitches.has(at)) }
 
-// Every mark is part of the solution, and no run has passed a stitch that needs a pin.
+spec fn pins_to_place(game: Game) -> Int {
+  game.puzzle.solution.pins.count(at => not game.marks.pins.has(at))
+}
+
+// The pin isn't needed, and it either blocks a hole or leaves too few to finish.
+spec fn is_stray(game: Game, at: Stitch) -> Bool {
+  game.marks.pins.has(at)
+    and not game.puzzle.solution.pins.has(at)
+    and (game.puzzle.target.get(at) == true or game.pins_left() < pins_to_place(game))
+}
+
+spec fn are_pins_in_place(game: Game) -> Bool {
+  game.pins_left() >= pins_to_place(game)
+    and every at in game.marks.pins { game.puzzle.target.get(at) == false }
+}
+
+// Every mark is part of the solution or a spare pin, and no run has passed a stitch that needs a
+// pin.
 spec fn is_on_course(game: Game) -> Bool {
   solution = game.puzzle.solution
   has_all(solution.snags, game.marks.snags)
-    and has_all(solution.pins, game.marks.pins)
+    and are_pins_in_place(game)
     and solution.pins.all(at => game.open().get(at) == false)
 }
 

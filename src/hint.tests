@@ -1,4 +1,4 @@
-import ./puzzle { Puzzle }
+import ./puzzle { PinCount, Puzzle }
 import ./samples { Holds, Spot, chart_of, stitches, swatch, target_with }
 
 test "pins are suggested before snags, and a mistake before either" {
@@ -18,6 +18,42 @@ test "pins are suggested before snags, and a mistake before either" {
   expect hint_for(game) == :already_won
 }
 
+// Its solution pins 6 and 7, and snags 0 and 2.
+fn game_with(pins: PinCount) -> Game {
+  Game(Puzzle(swatch(), target_with([0, 2, 3, 5])).with_pins(pins))
+}
+
+test "a spare pin is passed over while there are enough left to finish" {
+  var game = game_with(3)
+  game.play(:pin([1]))
+  expect hint_for(game) == :pin(6)
+  game.play(:pin([6, 7]))
+  expect hint_for(game) == :snag(0)
+  game.play(:snag([0]))
+  expect hint_for(game) == :snag(2)
+  game.play(:snag([2]))
+  expect hint_for(game) == :already_won
+}
+
+test "with too few left, the earliest pin that isn't needed is a mistake" {
+  var game = game_with(3)
+  game.play(:pin([6, 11, 1]))
+  expect hint_for(game) == :unpin(11)
+  game.play(:snag([0]))
+  expect hint_for(game) == :undo(11)
+  game.play(:unpin([1]))
+  expect hint_for(game) == :pin(7)
+}
+
+test "a pin in one of the holes is a mistake, however many are left" {
+  (pins, named) = each((3, 1), (4, 3), (99, 3))
+  var game = game_with(PinCount(pins))
+  game.play(:pin([1, 3]))
+  expect hint_for(game) == :unpin(Stitch(named))
+  game.play(:snag([0]))
+  expect hint_for(game) == :undo(Stitch(named))
+}
+
 type Step = pin(Spot) | unpin(Spot) | snag(Spot) | reset
 
 test "following the hints wins from any position" (
@@ -25,7 +61,8 @@ test "following the hints wins from any position" (
   target: [Bool; 12],
   steps: List<Step>,
 ) {
-  var game = Game(Puzzle(chart_of(holds), copy target[..]))
+  chosen_pins = each(none, 0, 2, 4, 99)
+  var game = Game(Puzzle(chart_of(holds), copy target[..]).with_pins(chosen_pins))
   for step in steps {
     game.play(match step {
       :pin(at) => :pin(stitches([at]))
