@@ -25,11 +25,13 @@ pub fn Page.name(self) -> Str {
 
 pub fn Page.has_own_chart(self) -> Bool { self is :loaded(_, :own_chart(_)) }
 
-// The puzzle's target is the page's lace.
+// The puzzle's target is the page's lace, and any number of pins that was chosen is the page's.
 pub spec fn is_from(puzzle: Puzzle, page: Page) -> Bool {
   match page {
     :built_in(pattern) => suits(puzzle, pattern.design())
-    :loaded(_, :drawing(lace)) => puzzle.chart.width == lace.width and puzzle.target == lace.holes
+    :loaded(_, :drawing(lace, pins)) => puzzle.chart.width == lace.width
+      and puzzle.target == lace.holes
+      and puzzle.chosen_pins == pins
     :loaded(_, :own_chart(own)) => puzzle == own
   }
 }
@@ -46,7 +48,7 @@ pub fn Page.puzzle(self, seed: Int) -> Puzzle {
 
   match self {
     :built_in(pattern) => pattern.puzzle(seed)
-    :loaded(_, :drawing(lace)) => knit_drawing(lace, seed)
+    :loaded(_, :drawing(lace, pins)) => knit_drawing(lace, seed).with_pins(pins)
     :loaded(_, :own_chart(puzzle)) => puzzle
   }
 }

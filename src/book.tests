@@ -1,4 +1,6 @@
+import ./game { every_puzzle_can_be_won }
 import ./knit { Lace }
+import ./puzzle { PinCount }
 import ./samples { Sketch }
 
 test "the next seed is the first that gives another chart" (seed: Int) {
@@ -10,7 +12,7 @@ test "the next seed is the first that gives another chart" (seed: Int) {
 }
 
 fn has_another_chart(lace: Lace, seed: Int) -> Bool {
-  page = Page.loaded("sketch", :drawing(lace))
+  page = Page.loaded("sketch", :drawing(lace, none))
   chart = page.puzzle(seed).chart
   page.puzzle(page.next_seed(seed, unlike: chart)).chart != chart
 }
@@ -25,4 +27,17 @@ test "so has each of the smallest that repeats two rows" {
     holes = List.filled_by(25, at => ((tile >> (at % 10)) & 1) == 1)
     expect has_another_chart(Lace { width: 5, holes }, tile)
   }
+}
+
+test "a number of pins changes nothing else about a drawing, and never leaves too few" (
+  sketch: Sketch,
+  pins: PinCount,
+  seed: Int,
+) {
+  plain = Page.loaded("sketch", :drawing(sketch.lace(), none)).puzzle(seed)
+  page = Page.loaded("sketch", :drawing(sketch.lace(), pins))
+  puzzle = page.puzzle(seed)
+  expect puzzle.chart == plain.chart and puzzle.target == plain.target
+  expect page.allowance(seed) == (max(pins, plain.pins_allowed()), plain.snags_allowed())
+  expect every_puzzle_can_be_won(puzzle)
 }

@@ -1,12 +1,12 @@
-// The text of a .lace file: a drawing of a lace, or a lace with its own chart. This part reads
-// one.
+// The text of a .lace file: a drawing of a lace, or a lace with its own chart. Either may end with
+// a line that says how many pins come with it. This part reads one.
 part lace_file_writer
 
 import ./chart { Chart, Threads, Width, can_be_drawn, is_fully_threaded, is_held_by }
 import ./knit { Lace }
-import ./puzzle { Puzzle, the_allowance_is_the_fewest, the_solution_makes_the_target }
+import ./puzzle { PinCount, Puzzle, the_allowance_is_the_fewest, the_solution_makes_the_target }
 
-pub type Contents = drawing(Lace) | own_chart(Puzzle)
+pub type Contents = drawing(Lace, PinCount?) | own_chart(Puzzle)
 
 pub const max_bytes = 10_000
 
@@ -21,6 +21,7 @@ pub table Problem | message: Str {
   bad_thread      | `a thread is out of place, or isn't | / \ or X.`
   no_thread       | "a stitch below this line has no thread."
   no_row_below    | "these threads have no row below them."
+  bad_pins        | "write pins 0 to 99 straight after the last row."
   too_short       | "a lace needs at least 5 rows."
   no_hole         | "a lace needs at least one hole."
 }
@@ -33,12 +34,15 @@ pub fn Fault.message(self, file_name: Str) -> Text {
   "{place}: {@problem.message}"
 }
 
-// The lace, and its chart if it has one, are exactly as the file draws them.
+// The lace, and its chart if it has one, are exactly as the file draws them. Its number of pins is
+// the one on the last line, if there is one.
 pub spec fn is_drawn_in(contents: Contents, bytes: [u8]) -> Bool {
-  lines = lines_of(bytes)
+  (lines, chosen_pins) = cut_pins(lines_of(bytes))
   match contents {
-    :drawing(lace) => not has_own_chart(lines) and shows_the_lace(lines, lace)
-    :own_chart(puzzle) => has_own_chart(lines) and shows_the_puzzle(lines, puzzle)
+    :drawing(lace, pins) =>
+      not has_own_chart(lines) and shows_the_lace(lines, lace) and pins == chosen_pins
+    :own_chart(puzzle) =>
+      has_own_chart(lines) and shows_the_puzzle(lines, puzzle) and puzzle.chosen_pins == chosen_pins
   }
 }
 
@@ -68,7 +72,7 @@ pub spec fn fits_a_file(puzzle: Puzzle) -> Bool {
 // Whatever chart the lace is played on, it can be saved.
 pub spec fn is_sound(contents: Contents) -> Bool {
   match contents {
-    :drawing(lace) => is_in_limits(lace.width, lace.holes)
+    :drawing(lace, _) => is_in_limits(lace.width, lace.holes)
     :own_chart(puzzle) => fits_a_file(puzzle)
   }
 }
@@ -77,13 +81,14 @@ pub fn decode(bytes: [u8]) -> Contents {
   claim never panics
   claim terminates
   claim if succeeds { is_drawn_in(result, bytes) and is_sound(result) }
-  claim if bytes.size <= 10_000 and has_own_chart(lines_of(bytes)) and is_a_chart(lines_of(bytes)) {
-    succeeds
+  claim if bytes.size <= 10_000 and cut_pins(lines_of(bytes)) is (drawn, _) {
+    if has_own_chart(drawn) and is_a_chart(drawn) { succeeds }
   }
 
   if bytes.size > max_bytes { fail Fault { problem: :too_large } }
-  lines = lines_of(bytes)
-  if has_own_chart(lines) { :own_chart(read_chart(lines)) } else { :drawing(read_drawing(lines)) }
+  (lines, pins) = cut_pins(lines_of(bytes))
+  if has_own_chart(lines) { return :own_chart(read_chart(lines).with_pins(pins)) }
+  :drawing(read_drawing(lines), pins)
 }
 
 const line_padding = ascii_set(" \r")
@@ -110,6 +115,43 @@ fn lines_of(bytes: [u8]) -> List<List<u8>> {
   lines
 }
 
+// The line is the word in either case, one space, and this number in one or two digits.
+spec fn gives_pins(line: [u8], pins: Int) -> Bool {
+  line is ['p' | 'P', 'i' | 'I', 'n' | 'N', 's' | 'S', ' ', ..]
+    and ((line.size == 6 and pins < 10) or (line.size == 7 and line[5] == '0' + pins / 10))
+    and line[line.size - 1] == '0' + pins % 10
+}
+
+// Takes off the last line if it gives a number of pins, and returns that too.
+fn cut_pins(take lines: List<List<u8>>) -> (List<List<u8>>, PinCount?) {
+  claim every pins: PinCount {
+    (result.1 == pins) == ((old lines).last() is some(last) and gives_pins(last, pins))
+  }
+
+  claim result.0 == if result.1 is none { old lines } else { (old lines)[..(old lines).size - 1] }
+
+  pins = if lines.last() is some(last) { read_pins(last) } else { none }
+  if pins is not none { _ = lines.pop() }
+  (lines, pins)
+}
+
+fn read_pins(line: [u8]) -> PinCount? {
+  claim every pins: PinCount { (result == pins) == gives_pins(line, pins) }
+
+  if not line.starts_with_no_case_ascii("pins ") or line.size > 7 { return none }
+  PinCount.of(try line[5..].parse_digits(10))
+}
+
+// A good line of pins has been cut off by now. So one that's left is misspelled or out of place,
+// and blank lines at the end stood between that line and the last row.
+fn fault_at(lines: [List<u8>], index: Size, problem: Problem) -> Fault {
+  require index < lines.size
+
+  is_about_pins =
+    lines[index].starts_with_no_case_ascii("pins") or lines[index..].all(line => line.is_empty())
+  Fault { problem: if is_about_pins { :bad_pins } else { problem }, line: index + 1 }
+}
+
 fn has_own_chart(lines: [List<u8>]) -> Bool {
   lines.size > 1 and lines[1].any(symbol => symbol is '|' | '/' | '\\' | 'X')
 }
@@ -123,7 +165,7 @@ fn read_drawing(lines: [List<u8>]) -> Lace {
   for row in 0..rows.size {
     invariant are_rows(rows, row)
 
-    if row_problem(rows, row) is some(problem) { fail Fault { problem, line: row + 1 } }
+    if row_problem(rows, row) is some(problem) { fail fault_at(lines, row, problem) }
   }
 
   lace_of(rows)
@@ -207,7 +249,7 @@ fn read_chart(lines: [List<u8>]) -> Puzzle {
     invariant every done in 0..index { done % 2 == 0 or are_threads(lines[done], rows[0].size) }
     invariant index == 0 or index % 2 == 1 or index < lines.size
 
-    if line_problem(lines, rows, index) is some(problem) { fail Fault { problem, line: index + 1 } }
+    if line_problem(lines, rows, index) is some(problem) { fail fault_at(lines, index, problem) }
   }
 
   lace = lace_of(rows)

@@ -17,10 +17,10 @@ fn ladders(width: Int, rows: Int) -> Text {
 }
 
 test "a drawing is read as drawn, whatever its spaces" {
-  :drawing(lace) =
+  :drawing(lace, none) =
     decode("  . . O . .\r\n.o.O. \r \n. O.  o.\n..O..\n.....\n \r\n\n") else panic("not a drawing")
   expect lace.width == 5 and lace.holes.size == 25 and holes(lace.holes) == [2, 6, 8, 11, 13, 17]
-  expect decode(ring_lines.join("\n")) == :drawing(lace)
+  expect decode(ring_lines.join("\n")) == :drawing(lace, none)
 }
 
 test "an own chart is the one that the screen shows" {
@@ -106,6 +106,54 @@ test "a chart's wrong line is named" {
   for (line, text, problem) in cases {
     expect fault_in(with_line(kite_lines + [""], line, text)) == Fault { problem, line }
   }
+}
+
+test "either form may end with a number of pins" {
+  :drawing(lace, _) = decode(file_of(ring_lines)) else panic("not a drawing")
+  :own_chart(puzzle) = decode(file_of(kite_lines)) else panic("no chart")
+  (line, pins) = each(("pins 0", 0), ("Pins 4\n", 4), ("PINS 07", 7), ("pINs 99 \r\n \r\n", 99))
+  expect decode(file_of(ring_lines) + line) == :drawing(lace, PinCount(pins))
+  expect decode(file_of(kite_lines) + line) == :own_chart(puzzle.with_pins(PinCount(pins)))
+}
+
+test "any other line that starts with pins is wrong" {
+  lines = each(ring_lines, kite_lines)
+  line: Text = each(
+    "pins",
+    "pins4",
+    "pins  4",
+    "pins\t4",
+    "Pins 100",
+    "pins 004",
+    "pins -1",
+    "pins +4",
+    "pins 4x",
+    "pins 4\t",
+    "pinsx 4",
+  )
+  expect fault_in(file_of(lines + [line])) == Fault { problem: :bad_pins, line: lines.size + 1 }
+}
+
+test "the line of pins has to be last, and straight after the last row" {
+  lines = each(ring_lines, kite_lines)
+  for index in 0..lines.size {
+    var moved = copy lines
+    moved.insert(index, "pins 4")
+    expect fault_in(file_of(moved)) == Fault { problem: :bad_pins, line: index + 1 }
+  }
+
+  for ending in ["pins 4\npins 4", "\npins 4", " \r\n\npins 4"] {
+    expect fault_in(file_of(lines) + ending) == Fault { problem: :bad_pins, line: lines.size + 1 }
+  }
+
+  expect fault_in(file_of(lines) + " pins 4")?.line == lines.size + 1
+}
+
+test "the line of pins isn't a row" {
+  expect fault_in("{each(drawing_of(11, 20), ladders(11, 20))}pins 4") is none
+  expect fault_in("{each("", drawing_of(5, 4), ladders(5, 4))}pins 4")
+    == Fault { problem: :too_short }
+  expect fault_in("{file_of(kite_lines[..10])}pins 4") == Fault { problem: :no_row_below, line: 10 }
 }
 
 test "the first wrong line is the one that's named, before any fault of the whole" {

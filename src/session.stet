@@ -52,6 +52,8 @@ const help = """
 
   To draw a lace of your own, make a file such as kite.lace with 5 to 20 equal
   rows of 5 to 11 stitches. Write O for a hole, and a dot for a whole stitch.
+  To choose how many pins come with it, from 0 to 99, put a line such as
+  "pins 4" straight after the last row. You always get enough to make it.
   """
 
 // `place` and `made` are places in the book, counted from 0.

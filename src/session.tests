@@ -267,8 +267,9 @@ test "the welcome, the help and the list of patterns fit in 80 columns" {
   }
 }
 
-test "the help tells of loading and saving" {
+test "the help tells of loading, saving and choosing the pins" {
   expect help.contains("  load kite  ") and help.contains("  save kite  ")
+  expect help.contains("pins 4")
 }
 
 fn Session.title_after(edit self, line: Str) -> Text { @respond(line).lines()[0] }
@@ -338,6 +339,29 @@ test "the list keeps its columns for long names and large counts" {
   _ = session.respond("load abcdefghij")
   expect session.respond("patterns").lines()[9..11]
     == ["9  snowflake     6      5", "10 abcdefghij  110    110"]
+}
+
+test "a lace's number of pins holds after play, next and reknit, until it's loaded again" {
+  Fs.files["ring.lace"] = file_of(ring_lines + ["pins 12"]).into_bytes()
+  var session = raindrop()
+  for line in ["load ring", "reknit", "play ring"] {
+    expect session.respond(line).contains("Pins left: 12 of 12.")
+  }
+
+  expect session.respond("play 9").contains("Pins left: 6 of 6.")
+  expect session.respond("patterns").contains("10 ring         12 ")
+  expect session.respond("next").contains("Pins left: 12 of 12.")
+
+  Fs.files["ring.lace"] = file_of(kite_lines).into_bytes()
+  expect session.respond("load ring").contains("Pins left: 2 of 2.")
+}
+
+test "a lace that gives too few pins gets enough to be made" {
+  Fs.files["kite.lace"] = file_of(kite_lines + ["pins {each(0, 1)}"]).into_bytes()
+  var session = raindrop()
+  expect session.respond("load kite").contains("Pins left: 2 of 2.")
+  expect session.respond("patterns").contains("10 kite          2      1")
+  expect type_the_solution(edit session).contains("That's the kite")
 }
 
 test "a save changes nothing, and loads back without the pins and snags" {
