@@ -176,6 +176,18 @@ test "a puzzle is written with O, no trailing spaces, and a newline after each l
   expect encode(puzzle) == file_of(kite_lines).bytes
 }
 
+test "a chosen number of pins is written last, in lower case, even if it's too few" {
+  (line, written) = each(("PINS 04 \r", "pins 4"), ("Pins 99", "pins 99"), ("pins 0", "pins 0"))
+  :own_chart(puzzle) = decode(file_of(kite_lines) + line) else panic("no chart")
+  expect encode(puzzle) == "{file_of(kite_lines)}{written}\n".bytes
+}
+
+test "a number of pins reads back, even where the chart needs more than 99" {
+  bars = Lace { width: 11, holes: List.filled_by(220, at => at / 11 % 2 == 0) }
+  puzzle = knit_drawing(bars, 1).with_pins(PinCount(each(0..=99)))
+  expect puzzle.pins_allowed() == 110 and decode(encode(puzzle)) == :own_chart(puzzle)
+}
+
 fn check_round_trip(puzzle: Puzzle) {
   on_screen = with_threads(puzzle.chart, lace_looks(puzzle.target))[1..].map(line => "{line[4..]}")
   expect encode(puzzle) == file_of(on_screen).bytes

@@ -1,7 +1,7 @@
 // Writes a .lace file, and proves that it loads back.
 part of lace_file
 
-// This is the line at `index` of the puzzle's file.
+// This is the line at `index` of the puzzle's chart.
 spec fn is_line_of(puzzle: Puzzle, index: Int, line: [u8]) -> Bool {
   width = puzzle.chart.width
   first = (index + 1) / 2 * width
@@ -22,24 +22,39 @@ spec fn is_whole(line: [u8]) -> Bool {
   line.size > 0 and line[line.size - 1] is not ' ' | '\r' and not line.has('\n')
 }
 
-// The parts are the puzzle's first `count` lines, and the nothing that follows the last newline.
+// The parts start with the first `count` lines of the puzzle's chart, and end with the nothing that
+// follows the last newline.
 spec fn are_lines_of(puzzle: Puzzle, count: Int, parts: [List<u8>]) -> Bool {
-  parts.size == count + 1
+  parts.size > count
     and parts.last() == []
     and every index in 0..count { is_line_of(puzzle, index, parts[index]) }
 }
 
-// Writes the chart and the target, in the form of a file with its own chart.
+// The chart's lines are followed by a line of pins if the lace chose a number, and by no other.
+spec fn is_file_of(puzzle: Puzzle, parts: [List<u8>]) -> Bool {
+  count = 2 * puzzle.chart.rows() - 1
+  count >= 0 and are_lines_of(puzzle, count, parts) and match puzzle.chosen_pins {
+    some(pins) => parts.size == count + 2 and is_pins_line(parts[count], pins)
+    none => parts.size == count + 1
+  }
+}
+
+spec fn is_pins_line(line: [u8], pins: Int) -> Bool {
+  is_whole(line) and line.starts_with("pins ") and gives_pins(line, pins)
+}
+
+// Writes the chart, the target and any chosen number of pins, as a file with its own chart.
 pub fn encode(puzzle: Puzzle) -> List<u8> {
   proved require fits_a_file(puzzle)
   claim never panics
   claim terminates
   claim result.size <= 10_000
-  claim are_lines_of(puzzle, 2 * puzzle.chart.rows() - 1, result.parts('\n'))
+  claim is_file_of(puzzle, result.parts('\n'))
 
   var bytes = List<u8>()
   for index in 0..2 * puzzle.chart.rows() - 1 {
     invariant bytes.size <= 42 * index and are_lines_of(puzzle, index, bytes.parts('\n'))
+    invariant bytes.parts('\n').size == index + 1
 
     line = written_line(puzzle, index)
     proof one_more_line(bytes, line)
@@ -47,7 +62,20 @@ pub fn encode(puzzle: Puzzle) -> List<u8> {
     bytes.push('\n')
   }
 
+  if puzzle.chosen_pins is some(pins) {
+    line = pins_line(pins)
+    proof one_more_line(bytes, line)
+    bytes.extend(line)
+    bytes.push('\n')
+  }
+
   bytes
+}
+
+fn pins_line(pins: PinCount) -> List<u8> {
+  claim is_pins_line(result, pins)
+
+  "pins {pins}".into_bytes()
 }
 
 proof fn one_more_line(bytes: [u8], line: [u8]) {
@@ -141,7 +169,7 @@ pub fn loads_back(puzzle: Puzzle) -> Bool {
   claim succeeds and result
 
   bytes = encode(puzzle)
-  lines = lines_of(bytes)
+  (lines, _) = cut_pins(lines_of(bytes))
   prove lines.size == 2 * puzzle.chart.rows() - 1
     and every index, line in lines { is_line_of(puzzle, index, line) }
   proof its_lines_are_a_chart(puzzle, lines)
@@ -154,6 +182,7 @@ pub fn loads_back(puzzle: Puzzle) -> Bool {
   proof the_allowance_is_the_fewest(loaded, puzzle.solution)
   loaded.chart == puzzle.chart
     and loaded.target == puzzle.target
+    and loaded.chosen_pins == puzzle.chosen_pins
     and loaded.pins_allowed() == puzzle.pins_allowed()
     and loaded.snags_allowed() == puzzle.snags_allowed()
 }
