@@ -153,3 +153,107 @@ test "refused loads and saves leave a move to undo, and the file as it was" with
     expect read_file("kite.lace") == "not a lace\n"
   })
 }
+
+fn write_kite(last_line: Str) { write_file("kite.lace", file_of(kite_lines) + last_line) }
+
+// How `outline` gives the kite's board before its snag.
+fn kite_board(pins_left: Str) -> Text {
+  "Pattern 10 of 10: kite (own chart) … Pins left: {pins_left}. Snags left: 1 of 1."
+}
+
+const winning_run = "The run … Type next, reknit or patterns."
+
+test "a lace is made with pins left over, or with a spare one in it" with scenarios {
+  with_tool(() => {
+    write_kite("pins 4\n")
+    expect outline("kite", ["pin g4 e5", "snag d1"])
+      == [kite_board("4 of 4"), kite_board("2 of 4"), winning_run]
+    expect run_command("kite", input: "pin g4 e5\nsnag d1\npatterns\n").stdout
+      .contains("10 kite          4      1  made\n")
+
+    write_kite("Pins 3")
+    expect outline("kite", ["pin a1 g4 e5", "pin b1", "snag d1", "undo"]) == [
+      kite_board("3 of 3"),
+      kite_board("0 of 3"),
+      "You have 0 pins left. Unpin or undo to get one back.",
+      winning_run,
+      kite_board("0 of 3"),
+    ]
+  })
+}
+
+test "hints pass over one spare pin, but not over two" with scenarios {
+  with_tool(() => {
+    write_kite("pins 3\n")
+    turns: List<(Text, Text)> = [
+      ("pin d2", kite_board("2 of 3")),
+      ("hint", "One of your pins is needed somewhere else. Try: unpin d2"),
+      ("undo", kite_board("3 of 3")),
+      ("pin a1", kite_board("2 of 3")),
+      ("hint", "Every stitch that holds g4 will be a hole. Try: pin g4"),
+      ("pin b1", kite_board("1 of 3")),
+      ("hint", "One of your pins is needed somewhere else. Try: unpin a1"),
+      ("unpin a1", kite_board("2 of 3")),
+      ("pin g4 e5", kite_board("0 of 3")),
+      ("hint", "No run will open d1 for you. Try: snag d1"),
+      ("snag d1", winning_run),
+      ("hint", "The lace is finished."),
+    ]
+
+    expect outline("kite", turns.map(turn => turn.0))[1..] == turns.map(turn => turn.1)
+  })
+}
+
+test "each lace keeps its own number of pins, and so does a saved copy" with scenarios {
+  with_tool(() => {
+    write_kite("pins 99\n")
+    rungs = "|   |   |   |   |\n.   O   .   .   .\n".repeat(4)
+    write_file("ladder.lace", ".   .   .   .   .\n{rungs}pins 0\n")
+    expect outline("kite", ["pin a1", "save copy", "load copy", "load ladder", "play 10", "next"])
+      == [
+        kite_board("99 of 99"),
+        kite_board("98 of 99"),
+        "Saved copy.lace.",
+        "Pattern 11 of 11: copy (own chart) … Pins left: 99 of 99. Snags left: 1 of 1.",
+        "Pattern 12 of 12: ladder (own chart) … Pins left: 0 of 0. Snags left: 1 of 1.",
+        "Pattern 10 of 12: kite (own chart) … Pins left: 99 of 99. Snags left: 1 of 1.",
+        "Pattern 11 of 12: copy (own chart) … Pins left: 99 of 99. Snags left: 1 of 1.",
+      ]
+    expect read_file("copy.lace") == read_file("kite.lace")
+    expect run_command("kite", input: "load copy\nload ladder\npatterns\n").stdout
+      .contains("10 kite         99      1\n11 copy         99      1\n12 ladder        0      1\n")
+  })
+}
+
+test "a drawing keeps its number of pins on a new chart, and when it's saved" with scenarios {
+  with_tool(() => {
+    bell = ". . O . .\r\n. O O O .\r\n. O O O .\r\nO O O O O\r\n. . O . .\r\n. . . . .\r\n"
+    write_file("bell.lace", "{bell}pins 12 \r\n\r\n")
+    expect outline("bell --seed 7", ["reknit", "save chime", "load chime"]) == [
+      "Pattern 10 of 10: bell (seed 7) … Pins left: 12 of 12. Snags left: 3 of 3.",
+      "Pattern 10 of 10: bell (seed 8) … Pins left: 12 of 12. Snags left: 3 of 3.",
+      "Saved chime.lace.",
+      "Pattern 11 of 11: chime (own chart) … Pins left: 12 of 12. Snags left: 3 of 3.",
+    ]
+    expect run_command("bell --seed 8", input: "load chime\npatterns\n").stdout
+      .contains("10 bell         12      3\n11 chime        12      3\n")
+
+    write_file("bell.lace", bell)
+    _ = run_command("bell --seed 7", input: "reknit\nsave plain\n")
+    expect read_file("plain.lace") is some(plain) and read_file("chime.lace") == "{plain}pins 12\n"
+  })
+}
+
+test "a wrong line of pins is refused" with scenarios {
+  with_tool(() => {
+    write_kite("pins 100\n")
+    write_file(
+      "bell.lace",
+      ". . O . .\n. O O O .\n. O O O .\nO O O O O\n. . O . .\npins 9\n. . . . .\n",
+    )
+    for (name, line) in [("kite", 12), ("bell", 6)] {
+      stderr = "lace: {name}.lace, line {line}: write pins 0 to 99 straight after the last row.\n"
+      expect run_command(name) == CommandResult { exit_code: 2, stderr }
+    }
+  })
+}

@@ -23,8 +23,8 @@ def run(commands, *arguments, **options):
     return done.stdout
 
 
-def replies(commands, **options):
-    return run(commands, **options).rstrip("\n").split("\n\n\n")[1:]
+def replies(commands, *arguments, **options):
+    return run(commands, *arguments, **options).rstrip("\n").split("\n\n\n")[1:]
 
 
 def write(name, text):
@@ -36,10 +36,18 @@ def names():
     return map("".join, itertools.product("abcdefghij", repeat=10))
 
 
+def pins_in(text):
+    """Returns the number on a file's last line, or None."""
+    found = re.search(r"(?:^|\n)pins ([0-9]{1,2})[ \r\n]*\Z", text, re.IGNORECASE)
+    return found and int(found[1])
+
+
 def model(text):
     """Returns a file's rows, or its first wrong line, or 0 if it's wrong only as a whole."""
     lines = [line.rstrip(" \r") for line in text.split("\n")]
     while lines and not lines[-1]:
+        lines.pop()
+    if pins_in(text) is not None:
         lines.pop()
     has_chart = len(lines) > 1 and re.search(r"[|/\\X]", lines[1])
     rows = []
@@ -70,6 +78,10 @@ def random_file(rng):
             lines.append("".join("| "[rng.random() < 0.01] + slant for slant in slants))
         gap = " " * (3 if has_chart else rng.randrange(3))
         lines.append(gap.join(rng.choices(symbols, k=width)))
+    if rng.random() < 0.4:
+        number = rng.choice([rng.randrange(10), f"0{rng.randrange(10)}", rng.randrange(110)])
+        place = rng.choice([len(lines)] * 9 + [rng.randrange(len(lines))])
+        lines.insert(place, f"{rng.choice(['pins', 'Pins', 'PINS'])} {number}")
     text = rng.choice(["\n", " \r\n"]).join(lines) + "\n" * rng.randrange(3)
     for _ in range(rng.randrange(3)):
         at = rng.randrange(len(text))
@@ -83,7 +95,8 @@ def check_against_the_model():
     for name, text in files.items():
         write(name, text)
     steps = ["load {0}", "save z{1}", "load z{1}"]
-    answers = replies(step.format(name, name[1:]) for name in files for step in steps)
+    commands = [step.format(name, name[1:]) for name in files for step in steps]
+    answers = replies(commands, "--seed", "1")
     for index, (name, text) in enumerate(files.items()):
         reply, saved, again = answers[3 * index:3 * index + 3]
         wanted = model(text)
@@ -99,12 +112,28 @@ def check_against_the_model():
         split = lines[0].index("Target")
         assert [line[split:].replace(" ", "") for line in lines[2:] if line[split:]] == wanted, text
         assert again.split("\n\n")[1:] == [pictures, allowance], text
+        drawn = text.rstrip().split("\n")
+        if (pins := pins_in(text)) is not None:
+            drawn.pop()
+            kinds.add(check_the_pins(name, reply, drawn, pins))
         is_own = title.endswith("(own chart)")
         kinds.add("own chart" if is_own else "drawing")
         if is_own:
             threads = [line[4:split - 4].rstrip() for line in lines[3::2]]
-            assert threads == [line.rstrip() for line in text.rstrip().split("\n")[1::2]], text
-    assert kinds == {"line", "whole", "own chart", "drawing"}
+            assert threads == [line.rstrip() for line in drawn[1::2]], text
+    assert kinds == {"line", "whole", "own chart", "drawing", "spare pins", "too few pins"}
+
+
+def check_the_pins(name, board, drawn, pins):
+    """Compares a lace with the same one without its line of pins, and says how they differ."""
+    write(name, "\n".join(drawn))
+    plain = replies([f"load {name}", f"save y{name[1:]}"], "--seed", "1")[0].split("\n\n")
+    needed = int(plain[2].split()[2])
+    allowed = max(pins, needed)
+    assert board.split("\n\n")[1:] == [plain[1], re.sub(r"\d+", str(allowed), plain[2], count=2)]
+    with open(f"y{name[1:]}.lace") as without, open(f"z{name[1:]}.lace") as saved:
+        assert saved.read() == f"{without.read()}pins {pins}\n"
+    return "spare pins" if pins >= needed else "too few pins"
 
 
 def check_the_largest():

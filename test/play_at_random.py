@@ -19,6 +19,11 @@ DRAWINGS = {
     "bars": ["O" * 11, "." * 11] * 10,
 }
 
+# These end with a line of pins, which may be too few for the chart, or leave some to spare.
+DROP = ["..O..", ".OOO.", ".OOO.", "OOOOO", "..O..", "....."]
+CHOSEN_PINS = {"bare": 0, "snug": 3, "roomy": 99}
+DRAWINGS.update({lace: DROP + [f"pins {pins}"] for lace, pins in CHOSEN_PINS.items()})
+
 # What a run says of one stitch, and of several.
 EVENTS = {
     "is snagged": "are snagged",
@@ -81,6 +86,8 @@ class Model:
 
         let_go = {at for at, holders in self.holders.items() if holders and holders <= self.target}
         self.solution = {"pin": let_go - self.target, "snag": self.target - let_go}
+        self.allowed = {verb: len(stitches) for verb, stitches in self.solution.items()}
+        self.allowed["pin"] = max(self.allowed["pin"], CHOSEN_PINS.get(pattern, 0))
         self.marks, self.past = {"pin": set(), "snag": set()}, []
 
     def holes(self):
@@ -92,7 +99,7 @@ class Model:
             holes |= let_go - self.marks["pin"]
 
     def left(self, verb):
-        return len(self.solution[verb]) - len(self.marks[verb])
+        return self.allowed[verb] - len(self.marks[verb])
 
     def refusal(self, verb, names):
         """Returns how the reply starts if the move is refused."""
@@ -121,6 +128,24 @@ class Model:
             self.marks = {**self.marks, "pin": self.marks["pin"] - set(names)}
         else:
             self.marks = {**self.marks, verb: self.marks[verb] | set(names)}
+
+    def check_hint(self, reply):
+        """A hint deals with the first kind of thing that's wrong or missing."""
+        pins, snags = self.marks["pin"], self.marks["snag"]
+        to_pin = self.solution["pin"] - pins
+        can_finish = self.left("pin") >= len(to_pin)
+        stray = pins & self.target if can_finish else pins - self.solution["pin"]
+        for command, stitches in [
+            ("undo", snags - self.solution["snag"]),
+            ("undo" if snags else "unpin", stray),
+            ("undo", to_pin & self.holes()),
+            ("pin", to_pin),
+            ("snag", self.solution["snag"] - snags),
+        ]:
+            if stitches:
+                assert f"Try: {command}" in reply and re.search(r"[a-k]\d+", reply)[0] in stitches
+                return
+        assert reply == "The lace is finished."
 
     def picture(self, *layers):
         """Each layer is a symbol and its stitches, and covers the layers before it."""
@@ -152,7 +177,7 @@ class Model:
         if holes == target:
             assert parts[-1].startswith(f"That's the {self.pattern},")
         else:
-            counts = [n for v in ("pin", "snag") for n in (self.left(v), len(self.solution[v]))]
+            counts = [n for v in ("pin", "snag") for n in (self.left(v), self.allowed[v])]
             status = "Pins left: {} of {}. Snags left: {} of {}.".format(*counts)
             assert parts[-1].startswith(status)
 
@@ -197,11 +222,14 @@ for pattern in [*PATTERNS, *DRAWINGS]:
     for seed in range(CHARTS_PER_PATTERN):
         model = Model(pattern, replies(pattern, seed, [])[0])
         moves = list(draw_moves(model, random.Random(seed)))
-        answers = replies(pattern, seed, [" ".join([verb, *names]) for verb, names in moves])[1:]
+        typed = [line for verb, names in moves for line in (" ".join([verb, *names]), "hint")]
+        answers = replies(pattern, seed, typed)[1:]
         kinds = set()
-        for (verb, names), reply in zip(moves, answers, strict=True):
+        for (verb, names), reply, hint in zip(moves, answers[::2], answers[1::2], strict=True):
             try:
                 kinds.add(model.check(verb, names, reply))
+                model.check_hint(hint)
             except AssertionError as error:
-                raise AssertionError(f"{pattern} --seed {seed}: {verb} {names}\n{reply}") from error
+                move = f"{pattern} --seed {seed}: {verb} {names}"
+                raise AssertionError(f"{move}\n{reply}\n{hint}") from error
         assert kinds == {"refusal", "board", "run", "win"}, (pattern, seed)
