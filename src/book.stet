@@ -1,10 +1,10 @@
 // The pages of the book: the nine patterns that it comes with, and the laces that a player loads.
 import ./chart { Chart }
-import ./knit { suits }
+import ./knit { Lace, suits }
 import ./knit_drawing { knit_drawing }
 import ./lace_file { Contents, fits_a_file, is_sound }
 import ./patterns { Pattern }
-import ./puzzle { Puzzle }
+import ./puzzle { PinCount, Puzzle }
 
 // What a player may call a lace of their own.
 pub type Name = Text
@@ -51,6 +51,16 @@ pub fn Page.puzzle(self, seed: Int) -> Puzzle {
     :loaded(_, :drawing(lace, pins)) => knit_drawing(lace, seed).with_pins(pins)
     :loaded(_, :own_chart(puzzle)) => puzzle
   }
+}
+
+// Whatever the seed, a drawing's number of pins changes neither its chart, its target nor its
+// snags.
+pub proof fn only_the_pins_differ(name: Name, lace: Lace, pins: PinCount, seed: Int) {
+  spec plain = Page.loaded(name, :drawing(lace, none)).puzzle(seed)
+  spec chosen = Page.loaded(name, :drawing(lace, pins)).puzzle(seed)
+  claim chosen.chart == plain.chart and chosen.target == plain.target
+  claim chosen.snags_allowed() == plain.snags_allowed()
+  claim chosen.pins_allowed() == max(pins, plain.pins_allowed())
 }
 
 // The pins and the snags allowed. One of the nine needn't be knitted to tell.

@@ -33,6 +33,12 @@ fn first_stray_pin(game: Game) -> Stitch? {
   claim (result is none) == are_pins_in_place(game)
   claim if result is some(at) { is_stray(game, at) }
 
+  // With no pins to spare, none is passed over.
+  claim if game.puzzle.pins_allowed() == game.puzzle.solution.pins.size {
+    result == first_not_in(game.marks.pins, game.puzzle.solution.pins)
+  }
+
+  proof pins_add_up(game)
   (placed, needed) = (game.marks.pins, game.puzzle.solution.pins)
   if game.pins_left() < needed.count(at => not placed.has(at)) {
     return first_not_in(placed, needed)
@@ -67,6 +73,19 @@ spec fn has_all(stitches: [Stitch], wanted: [Stitch]) -> Bool { wanted.all(at =>
 
 spec fn pins_to_place(game: Game) -> Int {
   game.puzzle.solution.pins.count(at => not game.marks.pins.has(at))
+}
+
+// The pins placed and those still to place come to the solution's, and to more if one isn't needed.
+proof fn pins_add_up(game: Game) {
+  spec placed = game.marks.pins
+  spec needed = game.puzzle.solution.pins
+  claim has_all(needed, placed) == (placed.size + pins_to_place(game) <= needed.size)
+
+  missing = needed.filter(at => not placed.has(at))
+  match placed.first_where(at => not needed.has(at)) {
+    some(extra) => pigeonhole(needed + [extra], at => at, placed + missing)
+    none => pigeonhole(placed + missing, at => at, needed)
+  }
 }
 
 // The pin isn't needed, and it either blocks a hole or leaves too few to finish.
@@ -139,10 +158,7 @@ fn follow_a_hint(edit game: Game) {
   match hint_for(game) {
     :undo(_) => game.undo()
     :unpin(at) => game.play(:unpin([at]))
-    :pin(at) => {
-      proof pigeonhole(game.marks.pins + [at], pin => pin, game.puzzle.solution.pins)
-      game.play(:pin([at]))
-    }
+    :pin(at) => game.play(:pin([at]))
     :snag(at) => {
       proof pigeonhole(game.marks.snags + [at], snag => snag, game.puzzle.solution.snags)
       game.play(:snag([at]))
