@@ -21,7 +21,7 @@ DRAWINGS = {
 
 # These end with a line of pins, which may be too few for the chart, or leave some to spare.
 DROP = ["..O..", ".OOO.", ".OOO.", "OOOOO", "..O..", "....."]
-CHOSEN_PINS = {"bare": 0, "snug": 3, "roomy": 99}
+CHOSEN_PINS = {"bare": 0, "snug": 5, "roomy": 99}
 DRAWINGS.update({lace: DROP + [f"pins {pins}"] for lace, pins in CHOSEN_PINS.items()})
 
 # What a run says of one stitch, and of several.
