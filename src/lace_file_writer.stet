@@ -64,7 +64,6 @@ pub fn encode(puzzle: Puzzle) -> List<u8> {
 
   if puzzle.chosen_pins is some(pins) {
     line = pins_line(pins)
-    proof one_more_line(bytes, line)
     bytes.extend(line)
     bytes.push('\n')
   }
