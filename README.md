@@ -69,6 +69,13 @@ end.
   writes. Its rows have no indent and three spaces between stitches, and alternate with lines of
   threads, as on the screen. Every stitch below the top row needs a thread. It can't be reknitted.
 
+Either form may end with one more line, straight after its last row, such as `pins 4`: the word in
+either case, one space, and a number from 0 to 99 in one or two digits. The lace then allows that
+many pins on every chart, and `save` writes the line too. On a chart that needs more, you get as
+many as it needs. You needn't use them all, and `hint` passes over a spare one in a stitch that the
+target leaves whole, so long as you have enough left to finish. Any other line that starts with
+`pins` is a wrong line.
+
 Loading a name again reads the file afresh, keeps its number and clears its `made` mark. A bad file
 is refused with what's wrong, and its first wrong line. On the command line, a refusal goes to
 standard error, and the exit code is 2.
@@ -82,8 +89,14 @@ down one row and over at most one column. No other chart can be made.
   Nothing opens above the highest snag.
 - The game is won exactly when the open stitches match the target.
 - Every target can be made with the pins and snags allowed, by moves that the game accepts. It can't
-  be made with fewer of either, and only one choice of stitches makes it within the allowance.
+  be made with fewer snags.
+- The pins allowed are the fewest that make the target, or the number on the lace's `pins` line if
+  that's more. The book's nine have no such number.
+- Only one choice of stitches makes the target within the allowance, apart from any spare pins in
+  stitches that it leaves whole.
 - From any position, a player who makes the move that each hint suggests is never refused, and wins.
+- A hint blames a pin only if it isn't needed, and either is in one of the target's holes or leaves
+  too few to finish. With no pins to spare, it passes over none.
 
 **Moves**
 - A pin or a snag is accepted exactly when its stitches are whole and unpinned, and you have enough
@@ -112,11 +125,15 @@ down one row and over at most one column. No other chart can be made.
 - A lace that loads has just the holes that its file draws, and just its threads if it has its own
   chart. It's started on a plain sweater, so all of the above holds: it can be made with the pins
   and snags allowed.
+- It has a number of pins exactly when its last line gives one, and keeps that after `play`, `next`
+  and `reknit`. On every seed, a drawing has the same chart, target and snags allowed with the
+  number as without it.
 - It takes the place of the lace with its name, or else the next number, and isn't marked as made.
   The rest of the book stays as it was.
 - A refused load changes nothing in the game or the book, and nor does any save.
 - A save writes the present puzzle. Whichever puzzle that is, the bytes are accepted when they're
-  read back, and give the same chart, target, pins and snags allowed.
+  read back, and give the same chart, target, pins and snags allowed. They end with a `pins` line,
+  in lower case, exactly when the lace has a number.
 - The program changes files only by the library's `save_new`, which refuses a name that's taken.
 
 **The pictures**
@@ -146,5 +163,5 @@ down one row and over at most one column. No other chart can be made.
   which ones are shown, how they stand side by side, and that they fit in 80 columns. So are the
   words of a title, a run, a hint, a refusal and the list of patterns, and the drawing of the
   finished sweater.
-- One test wins 1,800 charts from nothing but the built program's output. Another makes 22,000
-  random moves, and checks each reply against a separate model of the rules.
+- One test wins 1,800 charts from nothing but the built program's output. Another makes 28,000
+  random moves, and checks each reply, and a hint after it, against a separate model of the rules.
