@@ -95,8 +95,8 @@ down one row and over at most one column. No other chart can be made.
 - Only one choice of stitches makes the target within the allowance, apart from any spare pins in
   stitches that it leaves whole.
 - From any position, a player who makes the move that each hint suggests is never refused, and wins.
-- A hint blames a pin only if it isn't needed, and either is in one of the target's holes or leaves
-  too few to finish. With no pins to spare, it passes over none.
+- A hint blames a pin only if it isn't needed, and either it's in one of the target's holes or you
+  have too few left to finish. If the lace allows no spare pins, hints overlook no unneeded one.
 
 **Moves**
 - A pin or a snag is accepted exactly when its stitches are whole and unpinned, and you have enough
@@ -115,7 +115,8 @@ down one row and over at most one column. No other chart can be made.
   and `reknit` start a plain sweater, with that pattern's lace as its target.
 - `reknit` changes the chart, unless the next hundred seeds all give that same one. On a lace with
   its own chart, it changes nothing.
-- If a move sets off a run, its reply starts with that run, and then has the comparison.
+- If a move sets off a run, the game writes a reply that starts with that run, and then has the
+  comparison. That this is the reply that gets printed is only tested.
 - A stitch's printed name is read as that stitch, and a list of names as just those stitches.
 - The reply to a move that's made, an undo or `show` ends by announcing a win if the holes match the
   target, and otherwise with how many pins and snags are left. A pattern is marked as made exactly
@@ -123,17 +124,18 @@ down one row and over at most one column. No other chart can be made.
 
 **Loading and saving**
 - A lace that loads has just the holes that its file draws, and just its threads if it has its own
-  chart. It's started on a plain sweater, so all of the above holds: it can be made with the pins
-  and snags allowed.
+  chart. That `/` and `\` mean the same in a file as on the screen is only tested.
+- It's started on a plain sweater, so all of the above holds: it can be made with the pins and snags
+  allowed.
 - It has a number of pins exactly when its last line gives one, and keeps that after `play`, `next`
   and `reknit`. On every seed, a drawing has the same chart, target and snags allowed with the
   number as without it.
 - It takes the place of the lace with its name, or else the next number, and isn't marked as made.
   The rest of the book stays as it was.
 - A refused load changes nothing in the game or the book, and nor does any save.
-- A save writes the present puzzle. Whichever puzzle that is, the bytes are accepted when they're
-  read back, and give the same chart, target, pins and snags allowed. They end with a `pins` line,
-  in lower case, exactly when the lace has a number.
+- If the game says `Saved`, it has written the present puzzle. Whichever puzzle that is, the text is
+  a good .lace file, which gives the same chart, target, pins and snags allowed. It ends with a
+  `pins` line, in lower case, exactly when the lace has a number.
 - The program changes files only by the library's `save_new`, which refuses a name that's taken.
 
 **The pictures**
@@ -155,10 +157,15 @@ down one row and over at most one column. No other chart can be made.
   more snags than there, are only tested, on samples.
 - That every good drawing loads, that every bad file is refused, and which line is blamed, are only
   tested. One test compares 3,000 files with a separate model of the format.
+- That `save` succeeds when the name is free, that `load` can read a file that's there, and that
+  both use the file with the name that you typed, are only tested.
 - That a failed save leaves no part of a file, and that just one of several games can save under a
-  name, rest on the library, and are only tested. So is the speed, on the largest laces.
-- Splitting a line into words, and which word is which command, are only tested. So are reading the
-  book's drawings, the arguments and the exit codes.
+  name, rest on the library, and are only tested. A game that's killed as it saves may leave a
+  hidden temporary file. On some shared folders, a save could replace a file that another program
+  creates at that same moment.
+- Splitting a line into words, which word is which command, and which pattern a name or a number
+  picks, are only tested. So are reading the book's drawings, the arguments, the exit codes, and the
+  speed on the largest laces.
 - Putting single pictures and stories together into a board, a run or a comparison is only tested:
   which ones are shown, how they stand side by side, and that they fit in 80 columns. So are the
   words of a title, a run, a hint, a refusal and the list of patterns, and the drawing of the
