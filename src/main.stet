@@ -2,12 +2,20 @@
 //
 // Reads the player's commands a line at a time, and prints the replies.
 import cli
+import file_details
 import io
 import system
 import ./session { Session, welcome }
 
-// No file is ever overwritten or removed, since save_new only takes a name that's free.
-claim never uses files except [files.read, io.save_new]
+// No file is ever replaced. A name is taken only by create_new or a hard link, which every disk
+// refuses if it isn't free, and only a file from create_new is open for writing.
+claim never uses files except [
+  files.read, io.create_new, io.File.add, io.File.sync, file_details.make_hard_link,
+  io.sync_parent, io.remove,
+]
+
+// Only a file that the game has made is ever removed.
+claim before io.remove(removed, _) { io.create_new(removed, _) returned _ }
 
 // Pin and snag a sweater so that it unravels into lace.
 data Options {
