@@ -15,7 +15,7 @@
 6. Undo is free: it gives back the sweater, the pins and the snags just as they were.
 7. What's printed is true: the chart shows what holds what, and the run shows what came loose.
 8. A puzzle that I save loads back with the same chart, target, pins and snags allowed, and saving
-   never overwrites a file.
+   never replaces or removes a file that it didn't make, on any disk.
 9. Every lace that loads is my target exactly as drawn, and can be made with the pins and snags
    allowed.
 10. A refused load or save costs me nothing.
@@ -57,7 +57,9 @@
 - A link that leads to anything but a .lace file in the current folder gets `Can't read`, and the
   runtime says why on standard error.
 - `save` writes the number of pins with no leading zero.
-- If the disk fails once the whole file is in place, that counts as saved.
+- If the disk fails once the whole file is in place and synced, that counts as saved.
+- A disk counts as having no hard links if it refuses one twice running, and otherwise works. An
+  error that gives no reason counts as a refusal, since that's how some shared folders say it.
 - The command line tries PATTERN as `play` would, and then as `load` would, whose refusal it gives.
 - A bad file is refused for its size first, then for its first wrong line, and last for having too
   few rows or no hole. The first row sets the width. A 21st row is a wrong line, and so is a line of

@@ -80,6 +80,13 @@ Loading a name again reads the file afresh, keeps its number and clears its `mad
 is refused with what's wrong, and its first wrong line. On the command line, a refusal goes to
 standard error, and the exit code is 2.
 
+`save` never replaces or removes a file that it didn't make, on any disk. It has these limits:
+- On a disk without hard links, and only there, a save that's killed or whose disk fails may leave
+  its new file cut short. Delete that before you save under its name again.
+- A file that's cut short may load as a smaller lace.
+- A kill or a failing disk may leave a hidden temporary file, such as `.saving-123.lace`. The game
+  never loads one, and you can delete it.
+
 ## What's proved
 These hold for every target, on every chart of up to 26 columns and 99 rows whose threads each go
 down one row and over at most one column. No other chart can be made.
@@ -136,7 +143,9 @@ down one row and over at most one column. No other chart can be made.
 - If the game says `Saved`, it has written the present puzzle. Whichever puzzle that is, the text is
   a good .lace file, which gives the same chart, target, pins and snags allowed. It ends with a
   `pins` line, in lower case, exactly when the lace has a number.
-- The program changes files only by the library's `save_new`, which refuses a name that's taken.
+- The program takes a name only by creating a new file or a hard link, both of which the system
+  refuses if the name is taken. It renames nothing, opens no other file for writing, and removes a
+  name only after creating a file under it.
 
 **The pictures**
 - The picture of a chart shows every thread and no other, and has each stitch under its column's
@@ -159,10 +168,10 @@ down one row and over at most one column. No other chart can be made.
   tested. One test compares 3,000 files with a separate model of the format.
 - That `save` succeeds when the name is free, that `load` can read a file that's there, and that
   both use the file with the name that you typed, are only tested.
-- That a failed save leaves no part of a file, and that just one of several games can save under a
-  name, rest on the library, and are only tested. A game that's killed as it saves may leave a
-  hidden temporary file. On some shared folders, a save could replace a file that another program
-  creates at that same moment.
+- That a failed or killed save leaves no part of a file on a disk with hard links, and that just one
+  of several games can save under a name, are only tested. So is the reply when another program
+  takes the name during a save. One test has that happen after each system call, on a disk that's
+  made to refuse hard links, and is skipped if there's no strace.
 - Splitting a line into words, which word is which command, and which pattern a name or a number
   picks, are only tested. So are reading the book's drawings, the arguments, the exit codes, and the
   speed on the largest laces.

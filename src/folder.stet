@@ -1,4 +1,6 @@
 // The player's .lace files, in the current folder.
+import clock
+import file_details
 import io
 import ./book { Name }
 import ./command { Mistake }
@@ -34,17 +36,11 @@ fn refusal(name: Name, fault: Fault) -> Mistake {
   Mistake { message: fault.message("{name}.lace") }
 }
 
-const longest_wait = 500ms  // This is for another game that's saving under the same name.
-
 // Returns what to tell the player.
 pub fn save(name: Name, puzzle: Puzzle) -> Text {
   proved require fits_a_file(puzzle)
-  claim before io.save_new(path, bytes, _) { path == path_of(name) and bytes == encode(puzzle) }
-  claim if io.save_new returned _ { result == "Saved {name}.lace." }
-  claim if result == "Saved {name}.lace." {
-    io.save_new returned _
-      or any io.read(path, _) returned bytes { path == path_of(name) and bytes == encode(puzzle) }
-  }
+  claim before write_new(path, bytes) { path == path_of(name) and bytes == encode(puzzle) }
+  claim (result == "Saved {name}.lace.") == write_new returned _
 
   write_new(path_of(name), encode(puzzle)) catch e {
     return if e.reason is :exists {
@@ -57,12 +53,77 @@ pub fn save(name: Name, puzzle: Puzzle) -> Text {
   "Saved {name}.lace."
 }
 
+// This isn't io.save_new, which on some disks looks and then renames, and so can replace a file.
 fn write_new(path: Path, bytes: [u8]) {
+  claim if succeeds {
+    write_by_link(path, bytes) returned true
+      or (io.create_new(path) returned _ and fill(bytes: bytes) returned _)
+  }
+
+  // Where a hard link can be made, only the draft is ever written to.
+  claim write_by_link returned false or io.create_new.calls.size <= 1
+
   // A name that's taken is the reason to give, even in a folder that can't be written.
   if io.exists(path) { fail io.error(path, :exists) }
-  io.save_new(path, bytes, longest_wait) catch e {
-    // The last step, syncing the folder, can fail with the whole file already in place. That counts
-    // as saved, since removing the file could remove one that another game has just saved.
-    if e.reason is :exists or read(path) != bytes { fail e }
+
+  // A file that's cut short here has to stay, since by then the name may be another program's.
+  if not write_by_link(path, bytes) { fill(io.create_new(path, none), bytes) }
+
+  // The whole file is in place by now, so it counts as saved even if this fails.
+  io.sync_parent(path) catch _ {}
+}
+
+// Writes a hidden draft, and gives it its name once it's whole. Returns false if the disk has no
+// hard links.
+fn write_by_link(path: Path, bytes: [u8]) -> Bool {
+  claim if succeeds { link(path: path) returned result }
+  claim before link(linked, _) {
+    io.create_new(linked) returned _ and fill(bytes: bytes) returned _
   }
+
+  draft: Path = "./.saving-{clock.random_id(Int.max_value())}.lace"
+  file = io.create_new(draft, none)
+  is_linked = {
+    fill(file, bytes)
+    link(draft, path)
+  } catch e {
+    io.remove(draft, durable: false) catch _ {}
+    fail e
+  }
+
+  // If a disk can neither link nor remove, it's failing, and may well have hard links.
+  io.remove(draft, durable: false) catch e {
+    if not is_linked { fail e }
+  }
+
+  is_linked
+}
+
+fn fill(take file: io.File, bytes: [u8]) {
+  claim if succeeds { io.File.add(_, bytes) returned _ and io.File.sync returned _ }
+
+  file.add(bytes)
+  file.sync()
+}
+
+// Returns false if the disk has no hard links. Disks say that in several ways, and one of those is
+// also how a passing fault looks, so it has to be said twice.
+fn link(draft: Path, path: Path) -> Bool {
+  claim if succeeds and result {
+    file_details.make_hard_link(draft, path) returned _
+      or io.is_same_file(draft, path) returned true
+  }
+
+  for _ in 0..2 {
+    file_details.make_hard_link(draft, path) catch e {
+      // A failing disk may have made the link all the same.
+      if e.reason is :other and io.is_same_file(draft, path) { return true }
+      if e.reason is :unsupported | :denied | :cross_device | :invalid | :other { continue }
+      fail e
+    }
+
+    return true
+  }
+
+  false
 }

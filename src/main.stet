@@ -10,8 +10,13 @@ import ./session { Session, welcome }
 // No file is ever replaced. A name is taken only by create_new or a hard link, which every disk
 // refuses if it isn't free, and only a file from create_new is open for writing.
 claim never uses files except [
-  files.read, io.create_new, io.File.add, io.File.sync, file_details.make_hard_link,
-  io.sync_parent, io.remove,
+  files.read,
+  io.create_new,
+  io.File.add,
+  io.File.sync,
+  file_details.make_hard_link,
+  io.sync_parent,
+  io.remove,
 ]
 
 // Only a file that the game has made is ever removed.

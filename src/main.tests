@@ -1,7 +1,8 @@
 // These tests run the real main on a simulated machine.
 import server/scenarios {
-  CommandResult, becomes_true, read_file, run_command, start_command, write_file,
+  CommandResult, becomes_true, main_host, read_file, run_command, start_command, write_file,
 }
+import sim
 import ./samples { file_of, kite_lines }
 
 fn with_tool(scene: fn()) { scenarios.run(main, autostart: false, scene) }
@@ -76,8 +77,45 @@ test "a puzzle that one game saves is played by the next" with scenarios {
   })
 }
 
+// A disk may lack hard links, or a rename that refuses a taken name, or both.
+fn use_each_disk() {
+  (has_links, has_new_renames) = (each(true, false), each(true, false))
+  main_host().edit_disk(disk => {
+    disk.supports_links = has_links
+    disk.supports_new_renames = has_new_renames
+  })
+}
+
+// Returns false if the name is taken.
+fn create_theirs(path: Path) -> Bool {
+  file = io.create_new(path, none) catch io.Error { reason: :exists, .. } { return false }
+  file.add("theirs")
+  true
+}
+
+test "a file that another program creates at any point of a save is kept" with scenarios {
+  with_tool(() => {
+    use_each_disk()
+    operation = each(1..=30)
+    (reply, was_created) = sim.pause_at_file_operation(
+      operation,
+      1m,
+      () => outline("--seed 1", ["save k"])[1],
+      _ => main_host().run_function(() => create_theirs("k.lace")),
+    )
+
+    if operation == 30 { expect was_created is none }  // So no operation was left out.
+    if was_created == true {
+      expect reply == "k.lace already exists." and read_file("k.lace") == "theirs"
+    } else {
+      expect reply == "Saved k.lace." and run_command("k").exit_code == 0
+    }
+  })
+}
+
 test "of several games that save under one name at once, just one does" with scenarios {
   with_tool(() => {
+    use_each_disk()
     games = [1, 2, 3].map(number => start_command("{number} --seed 1"))
     for game in games { game.type_bytes("save mine\nquit\n") }
     for game in games { expect game.wait_for_exit(5s) == 0 }

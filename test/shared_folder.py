@@ -1,5 +1,5 @@
 #!/usr/bin/env python3
-"""Saves on a disk that has neither hard links nor a rename that refuses a taken name.
+"""Saves on disks that may have neither hard links nor a rename that refuses a taken name.
 
 strace makes those calls fail, and stops the program after each of its calls in turn. The simulated
 machine can't show this, since it doesn't stop between the calls that make up one file operation.
@@ -12,7 +12,8 @@ import subprocess
 import sys
 import tempfile
 
-SHARED_FOLDER = {"renameat2": "EINVAL", "linkat": "EPERM"}
+# The ways in which a disk says that it has no hard links.
+LINK_ERRORS = ["EPERM", "EOPNOTSUPP", "ENOSYS", "EACCES", "EXDEV", "EMLINK"]
 
 
 def save(errors, stop_after=None):
@@ -86,4 +87,6 @@ if not shutil.which("strace"):
         file.write("This needs strace.")
     sys.exit()
 
-check_a_file_that_arrives(SHARED_FOLDER)
+check_a_file_that_arrives({})
+for link_error in LINK_ERRORS:
+    check_a_file_that_arrives({"renameat2": "EINVAL", "linkat": link_error})
