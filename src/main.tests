@@ -295,3 +295,40 @@ test "a wrong line of pins is refused" with scenarios {
     }
   })
 }
+
+const bell_rows = ". . O . .\n. O O O .\n. O O O .\nO O O O O\n. . O . .\n"
+
+// A 5 by 5 chart of straight threads, with this many holes down from a1.
+fn ladder(holes: Int) -> Text {
+  rows = List.filled_by(5, row => "{if row < holes { "O" } else { "." }}   .   .   .   .\n")
+  rows.join("|   |   |   |   |\n")
+}
+
+test "a file may start with a byte order mark, which isn't saved" with scenarios {
+  with_tool(() => {
+    write_file("bell.lace", "\u{feff}{bell_rows.replace("\n", "\r\n")}")
+    write_file("ladder.lace", "\u{feff}{ladder(3)}pins 2\n")
+    expect outline("bell --seed 7", ["load ladder", "save copy", "load copy"]) == [
+      "Pattern 10 of 10: bell (seed 7) … Pins left: 4 of 4. Snags left: 3 of 3.",
+      "Pattern 11 of 11: ladder (own chart) … Pins left: 2 of 2. Snags left: 1 of 1.",
+      "Saved copy.lace.",
+      "Pattern 12 of 12: copy (own chart) … Pins left: 2 of 2. Snags left: 1 of 1.",
+    ]
+    expect read_file("copy.lace") == "{ladder(3)}pins 2\n"
+  })
+}
+
+test "a byte order mark is wrong anywhere else, and counts toward the size" with scenarios {
+  with_tool(() => {
+    write_file("twice.lace", "\u{feff}\u{feff}{bell_rows}")
+    write_file("late.lace", ". . O . .\n\u{feff}{bell_rows}")
+    write_file("big.lace", "\u{feff}{bell_rows.pad_end(9998)}")
+    write_file("full.lace", "\u{feff}{bell_rows.pad_end(9997)}")
+    expect outline("--seed 7", ["load twice", "load late", "load big", "load full"])[1..] == [
+      "twice.lace, line 1: a stitch has to be O, o or a dot.",
+      "late.lace, line 2: a stitch has to be O, o or a dot.",
+      "big.lace: the file has more than 10,000 bytes.",
+      "Pattern 10 of 10: full (seed 7) … Pins left: 4 of 4. Snags left: 3 of 3.",
+    ]
+  })
+}
