@@ -68,7 +68,9 @@ test "a file has a hole, and at most 10,000 bytes" {
 test "a drawing's wrong line is named" {
   cases: List<(Int, Text, Problem)> = [
     (1, "", :bad_width),
-    (1, "\u{feff}..O..", :bad_stitch),
+    (1, "\u{feff}\u{feff}..O..", :bad_stitch),
+    (1, " \u{feff}..O..", :bad_stitch),
+    (2, "\u{feff}.O.O.", :bad_stitch),
     (2, ".x.O.", :bad_stitch),
     (3, "", :uneven),
     (3, ".O.O", :uneven),
@@ -202,13 +204,25 @@ test "so is a drawing" (sketch: Sketch, seed: Int) {
   check_round_trip(knit_drawing(sketch.lace(), seed))
 }
 
-test "a damaged chart is refused, or else is read as it now stands" (damage: List<(u16, u8)>) {
+fn damaged(lines: [Text], damage: [(u16, u8)]) -> List<u8> {
   symbols = "Oo. |/\\X\n"
-  var bytes = file_of(kite_lines).into_bytes()
+  var bytes = file_of(lines).into_bytes()
   for (at, choice) in damage.first_items(2) {
     bytes[at % bytes.size] = symbols[choice % symbols.size]
   }
 
+  bytes
+}
+
+test "what an editor adds unseen changes neither a lace nor a refusal" (damage: List<(u16, u8)>) {
+  plain = damaged(each(ring_lines, kite_lines) + each([], ["pins 4"]), damage)
+  edited = concat([each("", "\u{feff}"), plain.replace("\n", each("\n", " \r\n")), each("", "\n")])
+  expect fault_in(edited) == fault_in(plain)
+  if fault_in(plain) is none { expect decode(edited) == decode(plain) }
+}
+
+test "a damaged chart is refused, or else is read as it now stands" (damage: List<(u16, u8)>) {
+  bytes = damaged(kite_lines, damage)
   :own_chart(puzzle) = (decode(bytes) catch _ { return }) else return
   check_round_trip(puzzle)
   expect encode(puzzle).split('\n').map(line => copy line)[..11]

@@ -11,6 +11,7 @@ import subprocess
 # What the program printed for the nine patterns before a lace could be loaded.
 OLD_CHARTS = "c04eb0a4e61d44788c9d1a7397666ab0bb2199c71f30aab75dea93600710496a"
 FILES = 3000
+MARK = "\ufeff"  # A byte order mark
 
 
 def run(commands, *arguments, **options):
@@ -28,7 +29,7 @@ def replies(commands, *arguments, **options):
 
 
 def write(name, text):
-    with open(f"{name}.lace", "w", newline="") as file:
+    with open(f"{name}.lace", "w", encoding="utf-8", newline="") as file:
         file.write(text)
 
 
@@ -44,7 +45,7 @@ def pins_in(text):
 
 def model(text):
     """Returns a file's rows, or its first wrong line, or 0 if it's wrong only as a whole."""
-    lines = [line.rstrip(" \r") for line in text.split("\n")]
+    lines = [line.rstrip(" \r") for line in text.removeprefix(MARK).split("\n")]
     while lines and not lines[-1]:
         lines.pop()
     if pins_in(text) is not None:
@@ -83,9 +84,11 @@ def random_file(rng):
         place = rng.choice([len(lines)] * 9 + [rng.randrange(len(lines))])
         lines.insert(place, f"{rng.choice(['pins', 'Pins', 'PINS'])} {number}")
     text = rng.choice(["\n", " \r\n"]).join(lines) + "\n" * rng.randrange(3)
+    text = rng.choices(["", MARK, MARK * 2], [70, 28, 2])[0] + text
     for _ in range(rng.randrange(3)):
         at = rng.randrange(len(text))
-        text = text[:at] + rng.choice(["", *"Oo. |/\\Xx\t\r\n"]) + text[at + rng.randrange(2):]
+        slip = rng.choice(["", MARK, *"Oo. |/\\Xx\t\r\n"])
+        text = text[:at] + slip + text[at + rng.randrange(2):]
     return text
 
 
