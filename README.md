@@ -50,7 +50,8 @@ A name is 1 to 10 letters, a to z in either case, and isn't one of the book's ni
 it stands for NAME.lace in the current folder. The file has 5 to 20 equal rows of 5 to 11 stitches,
 with `O` or `o` for a hole and `.` for a whole stitch. It needs at least one hole, and has at most
 10,000 bytes. Spaces and carriage returns that end a line are ignored, and so are blank lines at the
-end.
+end. So is one UTF-8 byte order mark at the very start, which counts toward the size. `save` writes
+none.
 
     A drawing       A lace with its own chart
     . . O . .       .   .   O   .   .

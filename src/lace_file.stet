@@ -37,7 +37,7 @@ pub fn Fault.message(self, file_name: Str) -> Text {
 // The lace, and its chart if it has one, are exactly as the file draws them. Its number of pins is
 // the one on the last line, if there is one.
 pub spec fn is_drawn_in(contents: Contents, bytes: [u8]) -> Bool {
-  (lines, chosen_pins) = cut_pins(lines_of(bytes))
+  (lines, chosen_pins) = cut_pins(lines_of(unmarked(bytes)))
   match contents {
     :drawing(lace, pins) =>
       not has_own_chart(lines) and shows_the_lace(lines, lace) and pins == chosen_pins
@@ -81,14 +81,21 @@ pub fn decode(bytes: [u8]) -> Contents {
   claim never panics
   claim terminates
   claim if succeeds { is_drawn_in(result, bytes) and is_sound(result) }
-  claim if bytes.size <= 10_000 and cut_pins(lines_of(bytes)) is (drawn, _) {
+  claim if bytes.size <= 10_000 and cut_pins(lines_of(unmarked(bytes))) is (drawn, _) {
     if has_own_chart(drawn) and is_a_chart(drawn) { succeeds }
   }
 
   if bytes.size > max_bytes { fail Fault { problem: :too_large } }
-  (lines, pins) = cut_pins(lines_of(bytes))
+  (lines, pins) = cut_pins(lines_of(unmarked(bytes)))
   if has_own_chart(lines) { return :own_chart(read_chart(lines).with_pins(pins)) }
   :drawing(read_drawing(lines), pins)
+}
+
+// Leaves out the UTF-8 byte order mark that some editors begin a file with.
+fn unmarked(bytes: [u8]) -> [u8] {
+  claim result == if bytes is [0xef, 0xbb, 0xbf, ..] { bytes[3..] } else { bytes }
+
+  bytes.strip_prefix("\u{feff}") else bytes
 }
 
 const line_padding = ascii_set(" \r")

@@ -168,6 +168,7 @@ pub fn loads_back(puzzle: Puzzle) -> Bool {
   claim succeeds and result
 
   bytes = encode(puzzle)
+  prove unmarked(bytes) == bytes
   (lines, _) = cut_pins(lines_of(bytes))
   prove lines.size == 2 * puzzle.chart.rows() - 1
     and every index, line in lines { is_line_of(puzzle, index, line) }
