@@ -225,7 +225,7 @@ test "hints pass over one spare pin, but not over two" with scenarios {
     write_kite("pins 3\n")
     turns: List<(Text, Text)> = [
       ("pin d2", kite_board("2 of 3")),
-      ("hint", "One of your pins is needed somewhere else. Try: unpin d2"),
+      ("hint", "The target has a hole at d2. Try: unpin d2"),
       ("undo", kite_board("3 of 3")),
       ("pin a1", kite_board("2 of 3")),
       ("hint", "Every stitch that holds g4 will be a hole. Try: pin g4"),
@@ -329,6 +329,24 @@ test "a byte order mark is wrong anywhere else, and counts toward the size" with
       "late.lace, line 2: a stitch has to be O, o or a dot.",
       "big.lace: the file has more than 10,000 bytes.",
       "Pattern 10 of 10: full (seed 7) … Pins left: 4 of 4. Snags left: 3 of 3.",
+    ]
+  })
+}
+
+// The replies to just the hints among these lines.
+fn hints(arguments: Str, typed: [Text]) -> List<Text> {
+  outline(arguments, typed).filter(reply => reply.contains("Try: "))
+}
+
+test "a hint to unpin one of the target's holes gives that as its reason" with scenarios {
+  with_tool(() => {
+    write_file("ladder.lace", "{ladder(5)}pins 4\n")
+    typed: List<Text> = ["pin a3", "hint", "pin a2", "hint", "unpin a3", "hint", "unpin a2", "hint"]
+    expect hints("ladder", typed) == [
+      "The target has a hole at a3. Try: unpin a3",
+      "The target has a hole at a3. Try: unpin a3",
+      "The target has a hole at a2. Try: unpin a2",
+      "No run will open a1 for you. Try: snag a1",
     ]
   })
 }
