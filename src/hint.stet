@@ -56,9 +56,7 @@ spec fn is_good_advice(game: Game, hint: Hint) -> Bool {
   marks = game.marks
   solution = game.puzzle.solution
   match hint {
-    :undo(at) => (marks.snags.has(at) and not solution.snags.has(at))
-      or is_stray(game, at)
-      or (solution.pins.has(at) and game.open().get(at) == true)
+    :undo(at) => has_gone_wrong(game, at)
     :unpin(at) => is_stray(game, at)
     :pin(at) => is_on_course(game) and solution.pins.has(at) and not marks.pins.has(at)
     :snag(at) => is_on_course(game)
@@ -69,9 +67,17 @@ spec fn is_good_advice(game: Game, hint: Hint) -> Bool {
   }
 }
 
+// The stitch has a wrong snag or a stray pin, or a run has opened it before it was pinned.
+pub spec fn has_gone_wrong(game: Game, at: Stitch) -> Bool {
+  solution = game.puzzle.solution
+  (game.marks.snags.has(at) and not solution.snags.has(at))
+    or is_stray(game, at)
+    or (solution.pins.has(at) and game.open().get(at) == true)
+}
+
 spec fn has_all(stitches: [Stitch], wanted: [Stitch]) -> Bool { wanted.all(at => stitches.has(at)) }
 
-spec fn pins_to_place(game: Game) -> Int {
+pub spec fn pins_to_place(game: Game) -> Int {
   game.puzzle.solution.pins.count(at => not game.marks.pins.has(at))
 }
 
