@@ -23,6 +23,7 @@
     chart for each seed as it does without it.
 12. The book's nine, and every file without that line, allow the fewest pins that make the target,
     and are saved without the line.
+13. The reason that a hint gives is true, and following the hints wins from any position.
 
 ## Other rules
 - The top row hangs from the needle, which never lets go, so only a snag drops a stitch there.
@@ -37,7 +38,7 @@
 - Case and commas in a command don't matter. A mistake is explained on standard output, and the game
   goes on.
 - A reset can be undone. Starting a pattern or a new chart can't, and clears the moves to undo.
-- Following the hints wins from any position, and they cost nothing.
+- Hints cost nothing. One that says to unpin a hole gives the reason `The target has a hole at a3.`
 - `hint` passes over spare pins while the pins left cover those still to be placed. Once they don't,
   it names the earliest pin that isn't needed, whether that's a spare one or in one of the holes.
 - A pattern and a seed always give the same chart, and two seeds may happen to give the same one.

@@ -103,6 +103,8 @@ down one row and over at most one column. No other chart can be made.
 - Only one choice of stitches makes the target within the allowance, apart from any spare pins in
   stitches that it leaves whole.
 - From any position, a player who makes the move that each hint suggests is never refused, and wins.
+- The reason that a hint gives is true of the stitch that it names. It says that a pin is needed
+  somewhere else only if the target leaves that stitch whole, and you have too few left to finish.
 - A hint blames a pin only if it isn't needed, and either it's in one of the target's holes or you
   have too few left to finish. If the lace allows no spare pins, hints overlook no unneeded one.
 
@@ -178,7 +180,7 @@ down one row and over at most one column. No other chart can be made.
   speed on the largest laces.
 - Putting single pictures and stories together into a board, a run or a comparison is only tested:
   which ones are shown, how they stand side by side, and that they fit in 80 columns. So are the
-  words of a title, a run, a hint, a refusal and the list of patterns, and the drawing of the
-  finished sweater.
+  words of a title, a run, a refusal and the list of patterns, and the drawing of the finished
+  sweater.
 - One test wins 1,800 charts from nothing but the built program's output. Another makes 28,000
   random moves, and checks each reply, and a hint after it, against a separate model of the rules.

@@ -386,6 +386,8 @@ fn Session.advice(self) -> Text {
   chart = @game.puzzle.chart
   match hint_for(@game) {
     :undo(at) => "Something has gone wrong at {chart.name(at)}. Try: undo"
+    :unpin(at) if @game.puzzle.target[at] =>
+      "The target has a hole at {chart.name(at)}. Try: unpin {chart.name(at)}"
     :unpin(at) => "One of your pins is needed somewhere else. Try: unpin {chart.name(at)}"
     :pin(at) => "Every stitch that holds {chart.name(at)} will be a hole. Try: pin {chart.name(at)}"
     :snag(at) => "No run will open {chart.name(at)} for you. Try: snag {chart.name(at)}"
