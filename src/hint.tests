@@ -45,13 +45,12 @@ test "with too few left, the earliest pin that isn't needed is a mistake" {
   expect hint_for(game) == :pin(7)
 }
 
-test "a pin in one of the holes is a mistake, however many are left" {
-  (pins, named) = each((3, 1), (4, 3), (99, 3))
-  var game = game_with(PinCount(pins))
-  game.play(:pin([1, 3]))
-  expect hint_for(game) == :unpin(Stitch(named))
+test "a pin in one of the holes is the first mistake, however many are left" {
+  var game = game_with(each(3, 4, 99))
+  game.play(:pin([1, 5, 3]))
+  expect hint_for(game) == :unpin(5)
   game.play(:snag([0]))
-  expect hint_for(game) == :undo(Stitch(named))
+  expect hint_for(game) == :undo(5)
 }
 
 type Step = pin(Spot) | unpin(Spot) | snag(Spot) | reset

@@ -350,3 +350,21 @@ test "a hint to unpin one of the target's holes gives that as its reason" with s
     ]
   })
 }
+
+test "a hint names a pin in a hole before a harmless one, and after a wrong snag" with scenarios {
+  with_tool(() => {
+    write_file("ladder.lace", "{ladder(3)}pins 2\n")
+    expect hints("ladder", ["pin e5", "pin a2", "hint", "unpin a2", "hint", "pin a4", "hint"]) == [
+      "The target has a hole at a2. Try: unpin a2",
+      "Every stitch that holds a4 will be a hole. Try: pin a4",
+      "No run will open a1 for you. Try: snag a1",
+    ]
+    expect hints("ladder", ["pin e5", "pin a2", "snag a1", "hint", "undo", "snag c4", "hint"])
+      == ["Something has gone wrong at a2. Try: undo", "Something has gone wrong at c4. Try: undo"]
+    expect hints("wishbone --seed 1", ["pin a1", "hint", "pin f6", "hint", "unpin f6", "hint"]) == [
+      "One of your pins is needed somewhere else. Try: unpin a1",
+      "The target has a hole at f6. Try: unpin f6",
+      "One of your pins is needed somewhere else. Try: unpin a1",
+    ]
+  })
+}
