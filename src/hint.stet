@@ -12,6 +12,13 @@ pub fn hint_for(game: Game) -> Hint {
   claim (result is :undo(_)) == has_to_go_back(game)
   claim is_good_advice(game, result)
 
+  // A wrong snag is named first, and then a pin in a hole.
+  claim if not has_all(game.puzzle.solution.snags, game.marks.snags) {
+    result is :undo(at) and game.marks.snags.has(at)
+  } else if earliest_pin_in_a_hole(game) is some(at) {
+    result == :undo(at) or result == :unpin(at)
+  }
+
   proof if game.is_won() { a_chart_has_one_solution(game.puzzle, game.marks) }
   proof staying_on_course_wins(game)
   marks = game.marks
@@ -94,11 +101,16 @@ proof fn pins_add_up(game: Game) {
   }
 }
 
-// The pin isn't needed, and it either blocks a hole or leaves too few to finish.
+spec fn earliest_pin_in_a_hole(game: Game) -> Stitch? {
+  game.marks.pins.first_where(at => game.puzzle.target.get(at) == true)
+}
+
+// The pin isn't needed. Either it blocks a hole, or none does and there are too few left to finish.
 spec fn is_stray(game: Game, at: Stitch) -> Bool {
   game.marks.pins.has(at)
     and not game.puzzle.solution.pins.has(at)
-    and (game.puzzle.target.get(at) == true or game.pins_left() < pins_to_place(game))
+    and (game.puzzle.target.get(at) == true
+      or (earliest_pin_in_a_hole(game) is none and game.pins_left() < pins_to_place(game)))
 }
 
 spec fn are_pins_in_place(game: Game) -> Bool {

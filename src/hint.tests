@@ -86,3 +86,23 @@ test "following the hints wins from any position" (
 
   expect game.is_won()
 }
+
+test "the hints pull out no more pins than have to go" (
+  holds: Holds,
+  target: [Bool; 12],
+  spots: List<Spot>,
+) {
+  var game = Game(Puzzle(chart_of(holds), copy target[..]).with_pins(each(none, 2, 4, 6)))
+  for at in spots {
+    game.play(:pin(stitches([at]))) catch _ {}
+  }
+
+  // Only a pin in a whole stitch can stay, and only if it's needed or there's one to spare.
+  (placed, needed) = (copy game.marks.pins, copy game.puzzle.solution.pins)
+  harmless = placed.count(at => not target[at] and not needed.has(at))
+  spare = game.puzzle.pins_allowed() - needed.size
+  can_stay = placed.count(at => needed.has(at)) + min(harmless, spare)
+
+  while hint_for(game) is :unpin(at) { game.play(:unpin([at])) }
+  expect game.marks.pins.size == can_stay
+}

@@ -24,6 +24,9 @@ DROP = ["..O..", ".OOO.", ".OOO.", "OOOOO", "..O..", "....."]
 CHOSEN_PINS = {"bare": 0, "snug": 5, "roomy": 99}
 DRAWINGS.update({lace: DROP + [f"pins {pins}"] for lace, pins in CHOSEN_PINS.items()})
 
+# Each list has its stitches in the order that they were marked.
+NO_MARKS = {"pin": [], "snag": []}
+
 # What a run says of one stitch, and of several.
 EVENTS = {
     "is snagged": "are snagged",
@@ -88,15 +91,16 @@ class Model:
         self.solution = {"pin": let_go - self.target, "snag": self.target - let_go}
         self.allowed = {verb: len(stitches) for verb, stitches in self.solution.items()}
         self.allowed["pin"] = max(self.allowed["pin"], CHOSEN_PINS.get(pattern, 0))
-        self.marks, self.past = {"pin": set(), "snag": set()}, []
+        self.marks, self.past = NO_MARKS, []
 
     def holes(self):
         holes = set(self.marks["snag"])
         while True:
             let_go = {at for at, holders in self.holders.items() if holders and holders <= holes}
-            if not let_go - holes - self.marks["pin"]:
+            loose = let_go.difference(holes, self.marks["pin"])
+            if not loose:
                 return holes
-            holes |= let_go - self.marks["pin"]
+            holes |= loose
 
     def left(self, verb):
         return self.allowed[verb] - len(self.marks[verb])
@@ -123,27 +127,32 @@ class Model:
             return
         self.past.append(self.marks)
         if verb == "reset":
-            self.marks = {"pin": set(), "snag": set()}
+            self.marks = NO_MARKS
         elif verb == "unpin":
-            self.marks = {**self.marks, "pin": self.marks["pin"] - set(names)}
+            self.marks = {**self.marks, "pin": [at for at in self.marks["pin"] if at not in names]}
         else:
-            self.marks = {**self.marks, verb: self.marks[verb] | set(names)}
+            self.marks = {**self.marks, verb: self.marks[verb] + list(dict.fromkeys(names))}
 
     def check_hint(self, reply):
         """A hint deals with the first kind of thing that's wrong or missing."""
         pins, snags = self.marks["pin"], self.marks["snag"]
-        to_pin = self.solution["pin"] - pins
-        can_finish = self.left("pin") >= len(to_pin)
-        stray = pins & self.target if can_finish else pins - self.solution["pin"]
-        for command, stitches in [
-            ("undo", snags - self.solution["snag"]),
-            ("undo" if snags else "unpin", stray),
-            ("undo", to_pin & self.holes()),
-            ("pin", to_pin),
-            ("snag", self.solution["snag"] - snags),
+        to_pin = self.solution["pin"].difference(pins)
+        in_holes = [at for at in pins if at in self.target]
+        unneeded = [at for at in pins if at not in self.solution["pin"]]
+        one_too_many = unneeded[:1] if self.left("pin") < len(to_pin) else []
+        undo = "Something has gone wrong at {0}. Try: undo"
+        unblock = "The target has a hole at {0}. Try: unpin {0}"
+        free_a_pin = "One of your pins is needed somewhere else. Try: unpin {0}"
+        for words, stitches in [
+            (undo, set(snags) - self.solution["snag"]),
+            (undo if snags else unblock, in_holes[:1]),
+            (undo if snags else free_a_pin, one_too_many),
+            (undo, to_pin & self.holes()),
+            ("Every stitch that holds {0} will be a hole. Try: pin {0}", to_pin),
+            ("No run will open {0} for you. Try: snag {0}", self.solution["snag"] - set(snags)),
         ]:
             if stitches:
-                assert f"Try: {command}" in reply and re.search(r"[a-k]\d+", reply)[0] in stitches
+                assert reply in map(words.format, stitches)
                 return
         assert reply == "The lace is finished."
 
