@@ -39,8 +39,8 @@
   goes on.
 - A reset can be undone. Starting a pattern or a new chart can't, and clears the moves to undo.
 - Hints cost nothing. One that says to unpin a hole gives the reason `The target has a hole at a3.`
-- `hint` passes over spare pins while the pins left cover those still to be placed. Once they don't,
-  it names the earliest pin that isn't needed, whether that's a spare one or in one of the holes.
+- `hint` names a wrong snag first, and then the earliest pin in one of the holes. It passes over
+  spare pins while the pins left cover those still to be placed, and otherwise names the earliest.
 - A pattern and a seed always give the same chart, and two seeds may happen to give the same one.
   `reknit` moves on to the first later seed that changes the chart, and tries at most 100. After the
   last pattern, `next` goes back to the first and reknits that.

@@ -105,8 +105,9 @@ down one row and over at most one column. No other chart can be made.
 - From any position, a player who makes the move that each hint suggests is never refused, and wins.
 - The reason that a hint gives is true of the stitch that it names. It says that a pin is needed
   somewhere else only if the target leaves that stitch whole, and you have too few left to finish.
-- A hint blames a pin only if it isn't needed, and either it's in one of the target's holes or you
-  have too few left to finish. If the lace allows no spare pins, hints overlook no unneeded one.
+- A hint names a wrong snag first, and then the earliest pin in one of the target's holes. It blames
+  any other pin only if that isn't needed and you have too few left to finish. If the lace allows no
+  spare pins, hints overlook no unneeded one.
 
 **Moves**
 - A pin or a snag is accepted exactly when its stitches are whole and unpinned, and you have enough

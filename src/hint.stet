@@ -39,19 +39,22 @@ pub fn hint_for(game: Game) -> Hint {
 fn first_stray_pin(game: Game) -> Stitch? {
   claim (result is none) == are_pins_in_place(game)
   claim if result is some(at) { is_stray(game, at) }
+  claim if earliest_pin_in_a_hole(game) is some(at) { result == at }
 
   // With no pins to spare, none is passed over.
   claim if game.puzzle.pins_allowed() == game.puzzle.solution.pins.size {
-    result == first_not_in(game.marks.pins, game.puzzle.solution.pins)
+    result
+      == (earliest_pin_in_a_hole(game)
+        else first_not_in(game.marks.pins, game.puzzle.solution.pins))
   }
 
   proof pins_add_up(game)
   (placed, needed) = (game.marks.pins, game.puzzle.solution.pins)
-  if game.pins_left() < needed.count(at => not placed.has(at)) {
-    return first_not_in(placed, needed)
-  }
 
-  placed.first_where(at => game.puzzle.target[at])
+  // A pin in a hole has to go in any case, and that may leave enough to finish.
+  if placed.first_where(at => game.puzzle.target[at]) is some(at) { return at }
+  if game.pins_left() >= needed.count(at => not placed.has(at)) { return none }
+  first_not_in(placed, needed)
 }
 
 fn first_not_in(stitches: [Stitch], others: [Stitch]) -> Stitch? {
