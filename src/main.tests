@@ -368,3 +368,20 @@ test "a hint names a pin in a hole before a harmless one, and after a wrong snag
     ]
   })
 }
+
+test "a stray last line isn't taken for threads" with scenarios {
+  with_tool(() => {
+    cases: List<(Text, Text)> = [
+      ("{ladder(3)}pin 4\n", "line 10: write pins 0 to 99 straight after the last row."),
+      ("{ladder(3)}  Pins 4\n", "line 10: write pins 0 to 99 straight after the last row."),
+      ("{bell_rows}pin 4\n", "line 6: write pins 0 to 99 straight after the last row."),
+      ("{ladder(3)}for a scarf\n", `line 10: a thread is out of place, or isn't | / \ or X.`),
+      ("{ladder(3)}|   |   |\n", "line 10: these threads have no row below them."),
+    ]
+
+    for (file, refusal) in cases {
+      write_file("typo.lace", file)
+      expect outline("--seed 1", ["load typo"])[1] == "typo.lace, {refusal}"
+    }
+  })
+}
