@@ -169,7 +169,7 @@ down one row and over at most one column. No other chart can be made.
   `reknit` finds another chart, and that a drawing of one of the book's laces takes a pin and no
   more snags than there, are only tested, on samples.
 - That every good drawing loads, that every bad file is refused, and which line is blamed, are only
-  tested. One test compares 3,000 files with a separate model of the format.
+  tested. One test compares 4,000 files with a separate model of the format.
 - That `save` succeeds when the name is free, that `load` can read a file that's there, and that
   both use the file with the name that you typed, are only tested.
 - That a failed or killed save leaves no part of a file on a disk with hard links, and that just one

@@ -77,10 +77,34 @@ pub spec fn is_sound(contents: Contents) -> Bool {
   }
 }
 
+// If the fault speaks of pins or of threads, that's true of the line that it blames. A wrong line
+// that starts with "pin" is always about pins.
+spec fn is_true_of(lines: [List<u8>], fault: Fault) -> Bool {
+  number = fault.line else return fault.problem is :too_large | :too_short | :no_hole
+  line = lines.get(number - 1) else return false
+  if starts_with_pin(line) { return fault.problem == :bad_pins }
+
+  width = (lines[0].size + 3) / 4
+  match fault.problem {
+    :bad_pins => every rest in lines[number - 1..] { rest.is_empty() }
+    :bad_thread => not has_only_threads(line, width)
+    :no_thread => has_only_threads(line, width) and not are_threads(line, width)
+    :no_row_below => has_only_threads(line, width) and line.size > 0 and number == lines.size
+    else => true
+  }
+}
+
+// That's in either case, and after any spaces.
+spec fn starts_with_pin(line: [u8]) -> Bool {
+  indent = line.find_where(symbol => symbol != ' ') else return false
+  line[indent..] is ['p' | 'P', 'i' | 'I', 'n' | 'N', ..]
+}
+
 pub fn decode(bytes: [u8]) -> Contents {
   claim never panics
   claim terminates
   claim if succeeds { is_drawn_in(result, bytes) and is_sound(result) }
+  claim if fails fault { is_true_of(cut_pins(lines_of(unmarked(bytes))).0, fault) }
   claim if bytes.size <= 10_000 and cut_pins(lines_of(unmarked(bytes))) is (drawn, _) {
     if has_own_chart(drawn) and is_a_chart(drawn) { succeeds }
   }
@@ -168,6 +192,8 @@ fn read_drawing(lines: [List<u8>]) -> Lace {
     shows_the_lace(lines, result) and is_in_limits(result.width, result.holes)
   }
 
+  claim if fails fault { is_true_of(lines, fault) }
+
   rows = lines.map(line => line.filter(symbol => symbol != ' '))
   for row in 0..rows.size {
     invariant are_rows(rows, row)
@@ -249,6 +275,7 @@ fn read_chart(lines: [List<u8>]) -> Puzzle {
   claim if succeeds { shows_the_puzzle(lines, result) }
   claim if succeeds { fits_a_file(result) }
   claim if is_a_chart(lines) { succeeds }
+  claim if fails fault { is_true_of(lines, fault) }
 
   rows = List.filled_by((lines.size + 1) / 2, row => stitches_in(lines[2 * row]))
   for index in 0..lines.size {
@@ -279,10 +306,14 @@ fn stitches_in(line: [u8]) -> List<u8> {
   List.filled_by(line.size.ceil_div(pitch), column => line[pitch * column])
 }
 
-// The line has only threads in their places, and one of them comes down to each stitch.
+// The line has nothing but threads in their places.
+spec fn has_only_threads(line: [u8], width: Int) -> Bool {
+  line.size <= max(4 * width - 3, 0) and every x, symbol in line { is_in_place(symbol, x) }
+}
+
+// One of those threads also comes down to each stitch.
 spec fn are_threads(line: [u8], width: Int) -> Bool {
-  line.size <= max(4 * width - 3, 0)
-    and every x, symbol in line { is_in_place(symbol, x) }
+  has_only_threads(line, width)
     and every column in 0..width { read_threads(column, line) != Threads {} }
 }
 

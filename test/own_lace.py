@@ -10,8 +10,10 @@ import subprocess
 
 # What the program printed for the nine patterns before a lace could be loaded.
 OLD_CHARTS = "c04eb0a4e61d44788c9d1a7397666ab0bb2199c71f30aab75dea93600710496a"
-FILES = 3000
+FILES = 4000
 MARK = "\ufeff"  # A byte order mark
+BAD_PINS = "write pins 0 to 99 straight after the last row."
+STRAY_LINES = ["pin 4", "  Pins 4", " PIN", "\tpins 4", "pi", "for a scarf", "|   | X", "| |", ""]
 
 
 def run(commands, *arguments, **options):
@@ -44,7 +46,7 @@ def pins_in(text):
 
 
 def model(text):
-    """Returns a file's rows, or its first wrong line, or 0 if it's wrong only as a whole."""
+    """Returns a file's rows, or else how its refusal goes on after the file's name."""
     lines = [line.rstrip(" \r") for line in text.removeprefix(MARK).split("\n")]
     while lines and not lines[-1]:
         lines.pop()
@@ -54,18 +56,40 @@ def model(text):
     rows = []
     for number, line in enumerate(lines, 1):
         if has_chart and number % 2 == 0:
-            padded = line.ljust(4 * len(rows[0]) - 3)
-            is_right = re.fullmatch(r"[| ]( [/\\X ] [| ]){%d}" % (len(rows[0]) - 1), padded)
-            near = [f"  {padded}  "[x:x + 5] for x in range(0, len(padded), 4)]
-            is_held = all(n[0] in "\\X" or n[2] == "|" or n[4] in "/X" for n in near)
-            if not is_right or not is_held or number == len(lines):
-                return number
+            problem = threads_problem(line, len(rows[0]), is_last=number == len(lines))
         else:
             rows.append(line.replace(" ", "").upper())
-            is_right = re.fullmatch(r"[Oo.](   [Oo.])*" if has_chart else r"[Oo. ]*", line)
-            if not is_right or not 5 <= len(rows[-1]) == len(rows[0]) <= 11 or len(rows) > 20:
-                return number
-    return rows if len(rows) >= 5 and "O" in "".join(rows) else 0
+            problem = row_problem(line, rows, has_chart)
+        if problem:
+            is_about_pins = re.match(" *pin", line, re.IGNORECASE) or not any(lines[number - 1:])
+            return f", line {number}: {BAD_PINS if is_about_pins else problem}"
+    if len(rows) < 5:
+        return ": a lace needs at least 5 rows."
+    return rows if "O" in "".join(rows) else ": a lace needs at least one hole."
+
+
+def threads_problem(line, width, is_last):
+    padded = line.ljust(4 * width - 3)
+    near = [f"  {padded}  "[x:x + 5] for x in range(0, len(padded), 4)]
+    if not re.fullmatch(r"[| ]( [/\\X ] [| ]){%d}" % (width - 1), padded):
+        return "a thread is out of place, or isn't | / \\ or X."
+    if is_last:
+        return "these threads have no row below them."
+    if not all(n[0] in "\\X" or n[2] == "|" or n[4] in "/X" for n in near):
+        return "a stitch below this line has no thread."
+
+
+def row_problem(line, rows, has_chart):
+    if has_chart and not re.fullmatch(r"([^ ](   [^ ])*)?", line.encode().decode("latin-1")):
+        return "a chart's row needs no indent and 3-space gaps."
+    if not re.fullmatch(r"[Oo. ]*", line):
+        return "a stitch has to be O, o or a dot."
+    if not 5 <= len(rows[0]) <= 11:
+        return "a row needs 5 to 11 stitches."
+    if len(rows[-1]) != len(rows[0]):
+        return "this row isn't as wide as the first."
+    if len(rows) > 20:
+        return "a lace has at most 20 rows."
 
 
 def random_file(rng):
@@ -79,6 +103,9 @@ def random_file(rng):
             lines.append("".join("| "[rng.random() < 0.01] + slant for slant in slants))
         gap = " " * (3 if has_chart else rng.randrange(3))
         lines.append(gap.join(rng.choices(symbols, k=width)))
+    if rng.random() < 0.15:
+        place = rng.choice([len(lines), rng.randrange(len(lines))])
+        lines.insert(place, rng.choice([*STRAY_LINES, "|   " * (width + 1)]))
     if rng.random() < 0.4:
         number = rng.choice([rng.randrange(10), f"0{rng.randrange(10)}", rng.randrange(110)])
         place = rng.choice([len(lines)] * 9 + [rng.randrange(len(lines))])
@@ -93,7 +120,7 @@ def random_file(rng):
 
 
 def check_against_the_model():
-    rng, kinds = random.Random(1), set()
+    rng, kinds, reasons = random.Random(1), set(), set()
     files = {name: random_file(rng) for name in itertools.islice(names(), FILES)}
     for name, text in files.items():
         write(name, text)
@@ -104,10 +131,9 @@ def check_against_the_model():
         reply, saved, again = answers[3 * index:3 * index + 3]
         wanted = model(text)
         assert saved == f"Saved z{name[1:]}.lace."
-        if isinstance(wanted, int):
-            start = f"{name}.lace, line {wanted}: " if wanted else f"{name}.lace: "
-            assert reply.startswith(start) and "\n" not in reply, (text, reply)
-            kinds.add("line" if wanted else "whole")
+        if isinstance(wanted, str):
+            assert reply == f"{name}.lace{wanted}", (text, reply)
+            reasons.add(wanted.split(": ")[1])
             continue
 
         title, pictures, allowance = reply.split("\n\n")
@@ -124,7 +150,8 @@ def check_against_the_model():
         if is_own:
             threads = [line[4:split - 4].rstrip() for line in lines[3::2]]
             assert threads == [line.rstrip() for line in drawn[1::2]], text
-    assert kinds == {"line", "whole", "own chart", "drawing", "spare pins", "too few pins"}
+    assert kinds == {"own chart", "drawing", "spare pins", "too few pins"}
+    assert len(reasons) == 11  # That's every one but a file's size.
 
 
 def check_the_pins(name, board, drawn, pins):
