@@ -65,6 +65,8 @@
 - A bad file is refused for its size first, then for its first wrong line, and last for having too
   few rows or no hole. The first row sets the width. A 21st row is a wrong line, and so is a line of
   threads with no row below it, or a blank line before the `pins` line.
+- Only a last line that has nothing but threads in their places, within the chart's width, is said
+  to have no row below it. Any other line there has a thread out of place, unless it's about pins.
 - The game ends with 0 at `quit` or at the end of the input, won or not. A wrong argument, a PATTERN
   that's refused, or input that can't be read, ends it with 2. Output that can't be written ends it
   with 101, or quietly with 141 if that's a closed pipe.

@@ -75,7 +75,7 @@ either case, one space, and a number from 0 to 99 in one or two digits. The lace
 many pins on every chart, and `save` writes the line too. On a chart that needs more, you get as
 many as it needs. You needn't use them all, and `hint` passes over a spare one in a stitch that the
 target leaves whole, so long as you have enough left to finish. Any other line that starts with
-`pins` is a wrong line.
+`pin`, after any spaces, is refused with how to write this one.
 
 Loading a name again reads the file afresh, keeps its number and clears its `made` mark. A bad file
 is refused with what's wrong, and its first wrong line. On the command line, a refusal goes to
@@ -143,6 +143,8 @@ down one row and over at most one column. No other chart can be made.
   number as without it.
 - It takes the place of the lace with its name, or else the next number, and isn't marked as made.
   The rest of the book stays as it was.
+- The reason that the game finds for refusing a file is true of the line that it blames, if it's
+  about pins or threads. If that line starts with `pin`, after any spaces, the reason is about pins.
 - A refused load changes nothing in the game or the book, and nor does any save.
 - If the game says `Saved`, it has written the present puzzle. Whichever puzzle that is, the text is
   a good .lace file, which gives the same chart, target, pins and snags allowed. It ends with a
@@ -168,8 +170,9 @@ down one row and over at most one column. No other chart can be made.
   you'd get a plain spare chart, which is tested at every size. That no drawing needs it, that
   `reknit` finds another chart, and that a drawing of one of the book's laces takes a pin and no
   more snags than there, are only tested, on samples.
-- That every good drawing loads, that every bad file is refused, and which line is blamed, are only
-  tested. One test compares 4,000 files with a separate model of the format.
+- That every good drawing loads, that every bad file is refused, which line is blamed, and the other
+  reasons for a refusal, are only tested. One test compares 4,000 files with a separate model of
+  the format.
 - That `save` succeeds when the name is free, that `load` can read a file that's there, and that
   both use the file with the name that you typed, are only tested.
 - That a failed or killed save leaves no part of a file on a disk with hard links, and that just one

@@ -178,8 +178,8 @@ fn read_pins(line: [u8]) -> PinCount? {
 fn fault_at(lines: [List<u8>], index: Size, problem: Problem) -> Fault {
   require index < lines.size
 
-  is_about_pins =
-    lines[index].starts_with_no_case_ascii("pins") or lines[index..].all(line => line.is_empty())
+  is_about_pins = lines[index].trim_start_chars(" ").starts_with_no_case_ascii("pin")
+    or lines[index..].all(line => line.is_empty())
   Fault { problem: if is_about_pins { :bad_pins } else { problem }, line: index + 1 }
 }
 
@@ -328,17 +328,25 @@ fn line_problem(lines: [List<u8>], rows: [List<u8>], index: Size) -> Problem? {
       index + 1 < lines.size and are_threads(lines[index], rows[0].size)
     }
 
+  claim match result {
+    some(:bad_thread) => not has_only_threads(lines[index], rows[0].size)
+    some(:no_thread) =>
+      has_only_threads(lines[index], rows[0].size) and not are_threads(lines[index], rows[0].size)
+    some(:no_row_below) => has_only_threads(lines[index], rows[0].size) and index + 1 == lines.size
+    else => result != :bad_pins
+  }
+
   line = lines[index]
   if index % 2 == 0 {
     return if is_spaced(line) { row_problem(rows, index / 2) } else { :bad_spacing }
   }
 
   width = rows[0].size
-  if index + 1 == lines.size { return :no_row_below }
   for x, symbol in line {
     if x > pitch * (width - 1) or not is_in_place(symbol, x) { return :bad_thread }
   }
 
+  if index + 1 == lines.size { return :no_row_below }
   for column in 0..width {
     if read_threads(column, line) == Threads {} { return :no_thread }
   }
