@@ -1,5 +1,4 @@
 // The player's .lace files, in the current folder.
-import clock
 import file_details
 import io
 import ./book { Name }
@@ -81,7 +80,7 @@ fn write_by_link(path: Path, bytes: [u8]) -> Bool {
     io.create_new(linked) returned _ and fill(bytes: bytes) returned _
   }
 
-  draft: Path = "./.saving-{clock.random_id(Int.max_value())}.lace"
+  draft: Path = "./.saving-{Random.below(Int.max_value())}.lace"
   file = io.create_new(draft, none)
   is_linked = {
     fill(file, bytes)
