@@ -126,7 +126,10 @@ def check_against_the_model():
         write(name, text)
     steps = ["load {0}", "save z{1}", "load z{1}"]
     commands = [step.format(name, name[1:]) for name in files for step in steps]
-    answers = replies(commands, "--seed", "1")
+
+    # A load takes longer as the book grows, so each game gets 500 of the files.
+    games = [commands[start:start + 1500] for start in range(0, len(commands), 1500)]
+    answers = [reply for game in games for reply in replies(game, "--seed", "1")]
     for index, (name, text) in enumerate(files.items()):
         reply, saved, again = answers[3 * index:3 * index + 3]
         wanted = model(text)
