@@ -1,10 +1,10 @@
 # Notes
 
 ## Open questions
-- What should happen if a lace's `pins` line gives fewer pins than its chart needs? Taken at its
-  word, it would break rules 4 and 9. So the lace loads, and on such a chart it allows the fewest
-  pins that make it. `Pins left` and `patterns` show that number, and `save` keeps the line's own.
-  Refusing the file wouldn't do for a drawing, which needs more pins on some seeds than on others.
+- When does a disk count as having no hard links? Some shared folders refuse one with an error that
+  looks just like a failing disk's. Saving has to work there, so a disk counts if it refuses the
+  link twice running, and then does remove the temporary file. A disk with hard links that failed
+  in just that way, and then again as the file was written, could leave it cut short.
 
 ## Rules that must always hold
 1. A stitch comes loose exactly when it is snagged or everything holding it has let go.
@@ -24,6 +24,7 @@
 12. The book's nine, and every file without that line, allow the fewest pins that make the target,
     and are saved without the line.
 13. The reason that a hint gives is true, and following the hints wins from any position.
+14. A file that loaded in an earlier version gives the same puzzle for each seed.
 
 ## Other rules
 - The top row hangs from the needle, which never lets go, so only a snag drops a stitch there.
@@ -57,10 +58,9 @@
   link.
 - A link that leads to anything but a .lace file in the current folder gets `Can't read`, and the
   runtime says why on standard error.
-- `save` writes the number of pins with no leading zero.
+- A number of pins that's too low for the chart gives way, with no notice. `Pins left` and
+  `patterns` show the number allowed. `save` writes the line's own, with no leading zero.
 - If the disk fails once the whole file is in place and synced, that counts as saved.
-- A disk counts as having no hard links if it refuses one twice running, and otherwise works. An
-  error that gives no reason counts as a refusal, since that's how some shared folders say it.
 - The command line tries PATTERN as `play` would, and then as `load` would, whose refusal it gives.
 - A bad file is refused for its size first, then for its first wrong line, and last for having too
   few rows or no hole. The first row sets the width. A 21st row is a wrong line, and so is a line of

@@ -1,4 +1,6 @@
 # Reviews
+The owner has since decided all nine points below. Points 2, 3, 6 and 9 are fixed, 4 and 5 are given
+as limits in README.md, and 1, 7 and 8 stay as they are.
 
 ## 2027-01-07, at 14b92de
 **No bug found.**
