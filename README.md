@@ -178,7 +178,7 @@ down one row and over at most one column. No other chart can be made.
 - That a failed or killed save leaves no part of a file on a disk with hard links, and that just one
   of several games can save under a name, are only tested. So is the reply when another program
   takes the name during a save. One test has that happen after each system call, on a disk that's
-  made to refuse hard links, and is skipped if there's no strace.
+  made to refuse hard links, and is skipped where strace can't run.
 - Splitting a line into words, which word is which command, and which pattern a name or a number
   picks, are only tested. So are reading the book's drawings, the arguments, the exit codes, and the
   speed on the largest laces.

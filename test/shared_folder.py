@@ -82,9 +82,9 @@ def check_a_file_that_arrives(errors):
     assert outcomes == {True, False}
 
 
-if not shutil.which("strace"):
+if not shutil.which("strace") or subprocess.run(["strace", "-o", os.devnull, "true"]).returncode:
     with open(os.environ["SKIP_FILE"], "w") as file:
-        file.write("This needs strace.")
+        file.write("This needs strace, and permission to trace.")
     sys.exit()
 
 check_a_file_that_arrives({})
