@@ -82,8 +82,11 @@ is refused with what's wrong, and its first wrong line. On the command line, a r
 standard error, and the exit code is 2.
 
 `save` never replaces or removes a file that it didn't make, on any disk. It has these limits:
-- On a disk without hard links, and only there, a save that's killed or whose disk fails may leave
+- On a disk without hard links, a save that's killed or whose disk fails may leave
   its new file cut short. Delete that before you save under its name again.
+- A disk counts as having no hard links if it refuses a link twice running, and then does remove the
+  temporary file. So one that has them, but fails in just that way and again as the file is written,
+  could leave it cut short too.
 - A file that's cut short may load as a smaller lace.
 - A kill or a failing disk may leave a hidden temporary file, such as `.saving-123.lace`. The game
   never loads one, and you can delete it.
