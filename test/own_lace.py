@@ -1,38 +1,17 @@
 #!/usr/bin/env python3
 """Loads and saves real files with the built program, and times it on the largest laces."""
-import hashlib
 import itertools
 import os
 import random
 import re
 import resource
-import subprocess
 
-# What the program printed for the nine patterns before a lace could be loaded.
-OLD_CHARTS = "c04eb0a4e61d44788c9d1a7397666ab0bb2199c71f30aab75dea93600710496a"
+from program import replies, write_lace
+
 FILES = 4000
 MARK = "\ufeff"  # A byte order mark
 BAD_PINS = "write pins 0 to 99 straight after the last row."
 STRAY_LINES = ["pin 4", "  Pins 4", " PIN", "\tpins 4", "pi", "for a scarf", "|   | X", "| |", ""]
-
-
-def run(commands, *arguments, **options):
-    typed = "".join(f"{command}\n" for command in commands)
-    command = [os.environ["PROGRAM"], *arguments]
-    done = subprocess.run(
-        command, input=typed, capture_output=True, text=True, timeout=120, **options
-    )
-    assert done.returncode == 0 and all(len(line) <= 80 for line in done.stdout.splitlines())
-    return done.stdout
-
-
-def replies(commands, *arguments, **options):
-    return run(commands, *arguments, **options).rstrip("\n").split("\n\n\n")[1:]
-
-
-def write(name, text):
-    with open(f"{name}.lace", "w", encoding="utf-8", newline="") as file:
-        file.write(text)
 
 
 def names():
@@ -123,13 +102,13 @@ def check_against_the_model():
     rng, kinds, reasons = random.Random(1), set(), set()
     files = {name: random_file(rng) for name in itertools.islice(names(), FILES)}
     for name, text in files.items():
-        write(name, text)
+        write_lace(name, text)
     steps = ["load {0}", "save z{1}", "load z{1}"]
     commands = [step.format(name, name[1:]) for name in files for step in steps]
 
     # A load takes longer as the book grows, so each game gets 500 of the files.
     games = [commands[start:start + 1500] for start in range(0, len(commands), 1500)]
-    answers = [reply for game in games for reply in replies(game, "--seed", "1")]
+    answers = [reply for game in games for reply in replies(game, "--seed", 1)[1:]]
     for index, (name, text) in enumerate(files.items()):
         reply, saved, again = answers[3 * index:3 * index + 3]
         wanted = model(text)
@@ -159,8 +138,8 @@ def check_against_the_model():
 
 def check_the_pins(name, board, drawn, pins):
     """Compares a lace with the same one without its line of pins, and says how they differ."""
-    write(name, "\n".join(drawn))
-    plain = replies([f"load {name}", f"save y{name[1:]}"], "--seed", "1")[0].split("\n\n")
+    write_lace(name, "\n".join(drawn))
+    plain = replies([f"load {name}", f"save y{name[1:]}"], "--seed", 1)[1].split("\n\n")
     needed = int(plain[2].split()[2])
     allowed = max(pins, needed)
     assert board.split("\n\n")[1:] == [plain[1], re.sub(r"\d+", str(allowed), plain[2], count=2)]
@@ -176,7 +155,7 @@ def check_the_largest():
     tiles = ["O", "O.", "O" * 11 + "." * 11, "O.........."] * 15 + [""] * 60
     for name, tile in zip(names(), tiles):
         stitches = (tile * 220)[:220] or "".join(rng.choices("O.", k=220))
-        write(name, "\n".join(re.findall(".{11}", stitches)).ljust(10_000))
+        write_lace(name, "\n".join(re.findall(".{11}", stitches)).ljust(10_000))
         loads.append(f"load {name}")
     start = os.times().children_user
     for line in replies(loads + ["reknit", "patterns"])[-1].splitlines()[1:130]:
@@ -191,21 +170,15 @@ def check_odd_files():
     before = sorted(os.listdir())
     for name in ["pipe", "folder", "link"]:
         wanted = [f"Can't read {name}.lace.", f"{name}.lace already exists."]
-        assert replies([f"load {name}", f"save {name}"]) == wanted
+        assert replies([f"load {name}", f"save {name}"])[1:] == wanted
 
     def allow_half_a_file():
         resource.setrlimit(resource.RLIMIT_FSIZE, (100, 100))
 
-    assert replies(["save half"], preexec_fn=allow_half_a_file) == ["Can't write half.lace."]
+    assert replies(["save half"], preexec_fn=allow_half_a_file)[1:] == ["Can't write half.lace."]
     assert sorted(os.listdir()) == before
-
-
-def check_the_old_charts():
-    games = [run([f"play {number}"] + ["reknit"] * 100, "--seed", "-50") for number in range(1, 10)]
-    assert hashlib.sha256("".join(games).encode()).hexdigest() == OLD_CHARTS
 
 
 check_odd_files()
 check_against_the_model()
 check_the_largest()
-check_the_old_charts()

@@ -4,10 +4,10 @@
 The model learns the threads and the target from the first screen. This covers what the proofs leave
 out: the words of a reply, and how its pictures are put together on charts of the real size.
 """
-import os
 import random
 import re
-import subprocess
+
+from program import replies, write_lace
 
 PATTERNS = "raindrop wishbone trellis fir heart jellyfish butterfly owl snowflake".split()
 CHARTS_PER_PATTERN = 10
@@ -34,15 +34,6 @@ EVENTS = {
     "is pinned": "are pinned",
     "hangs on": "hang on",
 }
-
-
-def replies(pattern, seed, commands):
-    """Returns the first board, and then the reply to each command."""
-    typed = "".join(f"{command}\n" for command in commands)
-    arguments = [os.environ["PROGRAM"], pattern, "--seed", str(seed)]
-    done = subprocess.run(arguments, input=typed, capture_output=True, text=True, check=True)
-    assert all(len(line) <= 80 for line in done.stdout.splitlines())
-    return done.stdout[done.stdout.index("Pattern "):].rstrip("\n").split("\n\n\n")
 
 
 def name(row, column):
@@ -224,15 +215,14 @@ def draw_moves(model, rng):
 
 
 for pattern, drawing in DRAWINGS.items():
-    with open(f"{pattern}.lace", "w") as file:
-        file.write("\n".join(drawing))
+    write_lace(pattern, "\n".join(drawing))
 
 for pattern in [*PATTERNS, *DRAWINGS]:
     for seed in range(CHARTS_PER_PATTERN):
-        model = Model(pattern, replies(pattern, seed, [])[0])
+        model = Model(pattern, replies([], pattern, "--seed", seed)[0])
         moves = list(draw_moves(model, random.Random(seed)))
         typed = [line for verb, names in moves for line in (" ".join([verb, *names]), "hint")]
-        answers = replies(pattern, seed, typed)[1:]
+        answers = replies(typed, pattern, "--seed", seed)[1:]
         kinds = set()
         for (verb, names), reply, hint in zip(moves, answers[::2], answers[1::2], strict=True):
             try:

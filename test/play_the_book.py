@@ -3,23 +3,19 @@
 
 It reads the threads and the target off the screen, so a chart that was drawn wrongly would lose.
 """
-import os
-import subprocess
+from program import replies
 
 PATTERNS = 9
 CHARTS_PER_PATTERN = 200
 
 
 def play(pattern_number, commands):
-    typed = "".join(f"{command}\n" for command in [f"play {pattern_number}"] + commands)
-    arguments = [os.environ["PROGRAM"], "--seed", "0"]
-    done = subprocess.run(arguments, input=typed, capture_output=True, text=True, check=True)
-    assert all(len(line) <= 80 for line in done.stdout.splitlines())
-    return done.stdout
+    """Returns the pattern's first board, and then the reply to each command."""
+    return replies([f"play {pattern_number}", *commands], "--seed", 0)[1:]
 
 
 def solve(board):
-    """Returns the commands that win a board, which starts just after its title line."""
+    """Returns the commands that win a board."""
     lines = board.split("\n\n")[1].splitlines()
     split = lines[0].index("Target") - 4
     chart = [line[:split].ljust(split) for line in lines[2:]]
@@ -43,10 +39,10 @@ def solve(board):
 
 
 for number in range(1, PATTERNS + 1):
-    # The first board is the one that the program opens with.
-    boards = play(number, ["reknit"] * (CHARTS_PER_PATTERN - 1)).split("\nPattern ")[2:]
+    boards = play(number, ["reknit"] * (CHARTS_PER_PATTERN - 1))
     # A knitter that gave up would hand out its spare chart, which is seed 0's.
     charts = [board.split("\n\n")[1] for board in boards]
     assert charts.count(charts[0]) == 1, number
     commands = [command for board in boards for command in solve(board) + ["reknit"]]
-    assert play(number, commands).count("stitch for stitch!") == CHARTS_PER_PATTERN, number
+    wins = sum("stitch for stitch!" in reply for reply in play(number, commands))
+    assert wins == CHARTS_PER_PATTERN, number

@@ -12,6 +12,8 @@ import subprocess
 import sys
 import tempfile
 
+from program import PROGRAM
+
 # The ways in which a disk says that it has no hard links.
 LINK_ERRORS = ["EPERM", "EOPNOTSUPP", "ENOSYS", "EACCES", "EXDEV", "EMLINK"]
 
@@ -27,7 +29,7 @@ def save(errors, stop_after=None):
         rules[call] = rules.get(call, f":when={count}") + ":signal=SIGSTOP"
     command = ["strace", "-f", "-o", "/dev/stderr"]
     command += [f"--inject={call}{rule}" for call, rule in rules.items()]
-    command += [os.environ["PROGRAM"], "--seed", "1"]
+    command += [PROGRAM, "--seed", "1"]
 
     folder, was_created, calls = tempfile.mkdtemp(dir="."), False, []
     pipes = dict.fromkeys(["stdin", "stdout", "stderr"], subprocess.PIPE)
