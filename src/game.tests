@@ -1,7 +1,4 @@
-import ./samples { Holds, Spot, chart_of, holes, stitches, swatch, target_with }
-
-// Its solution pins 6, and snags 0 and 1.
-fn sample_game() -> Game { Game(Puzzle(swatch(), target_with([0, 1, 3, 4, 8, 11]))) }
+import ./samples { Holds, Spot, Step, chart_of, holes, sample_game, target_with }
 
 test "the game is won only by an exact match" {
   var game = sample_game()
@@ -59,9 +56,7 @@ test "a reset can be undone" {
   expect holes(game.open()) == [0, 3, 6, 9] and game.snags_left() == 1
 }
 
-type Step = pin(Spot) | unpin(Spot) | snag(Spot)
-
-test "holes never close but by an undo, which retraces every move" (
+test "holes never close but by a reset or an undo, which retraces every move" (
   holds: Holds,
   target: List<Spot>,
   steps: List<Step>,
@@ -69,15 +64,8 @@ test "holes never close but by an undo, which retraces every move" (
   var game = Game(Puzzle(chart_of(holds), target_with(target))), earlier = List<Game>()
   for step in steps {
     before = copy game
-    game.play(match step {
-      :pin(at) => :pin(stitches([at]))
-      :unpin(at) => :unpin(stitches([at]))
-      :snag(at) => :snag(stitches([at]))
-    }) catch _ {
-      continue
-    }
-
-    expect holes(before.open()).all(at => game.open()[at])
+    game.play(step.move()) catch _ { continue }
+    if step is not :reset { expect holes(before.open()).all(at => game.open()[at]) }
     if step is :pin(_) { expect game.open() == before.open() }
     earlier.push(before)
   }

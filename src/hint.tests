@@ -1,5 +1,5 @@
 import ./puzzle { PinCount, Puzzle }
-import ./samples { Holds, Spot, chart_of, stitches, swatch, target_with }
+import ./samples { Holds, Spot, Step, chart_of, stitches, swatch, target_with }
 
 test "pins are suggested before snags, and a mistake before either" {
   var game = Game(Puzzle(swatch(), target_with([0, 3])))
@@ -53,8 +53,6 @@ test "a pin in one of the holes is the first mistake, however many are left" {
   expect hint_for(game) == :undo(5)
 }
 
-type Step = pin(Spot) | unpin(Spot) | snag(Spot) | reset
-
 test "following the hints wins from any position" (
   holds: Holds,
   target: [Bool; 12],
@@ -63,12 +61,7 @@ test "following the hints wins from any position" (
   chosen_pins = each(none, 0, 2, 4, 99)
   var game = Game(Puzzle(chart_of(holds), copy target[..]).with_pins(chosen_pins))
   for step in steps {
-    game.play(match step {
-      :pin(at) => :pin(stitches([at]))
-      :unpin(at) => :unpin(stitches([at]))
-      :snag(at) => :snag(stitches([at]))
-      :reset => :reset
-    }) catch _ {}
+    game.play(step.move()) catch _ {}
   }
 
   // Each step may have to be taken back, and then each stitch marked.

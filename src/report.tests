@@ -1,8 +1,6 @@
 import ./game { Move }
 import ./puzzle { Puzzle }
-import ./samples { Holds, Spot, chart_of, holes, stitches, swatch, target_with }
-
-fn sample_game() -> Game { Game(Puzzle(swatch(), target_with([0, 1, 3, 4, 8, 11]))) }
+import ./samples { Holds, Spot, chart_of, sample_game, stitches }
 
 test "a run is told row by row, to where it stops" {
   var game = sample_game()

@@ -1,6 +1,8 @@
-// Small charts that the tests share.
+// The small charts, games and files that the tests share.
 import ./chart { Chart, Stitch }
+import ./game { Game, Move }
 import ./knit { Lace }
+import ./puzzle { Puzzle }
 
 //      a   b   c       The stitches' numbers
 //  1   .   .   .        0   1   2
@@ -51,6 +53,21 @@ pub fn holes(open: [Bool]) -> List<Int> {
 }
 
 pub fn target_with(spots: [Spot]) -> List<Bool> { List.filled_by(12, at => spots.has(at)) }
+
+// It's played on the swatch. Its solution pins 6, and snags 0 and 1.
+pub fn sample_game() -> Game { Game(Puzzle(swatch(), target_with([0, 1, 3, 4, 8, 11]))) }
+
+// A move on a generated chart.
+pub type Step = pin(Spot) | unpin(Spot) | snag(Spot) | reset
+
+pub fn Step.move(self) -> Move {
+  match self {
+    :pin(at) => :pin(stitches([at]))
+    :unpin(at) => :unpin(stitches([at]))
+    :snag(at) => :snag(stitches([at]))
+    :reset => :reset
+  }
+}
 
 // A file with its own chart. It's made by pins at g4 and e5, and a snag at d1.
 pub const kite_lines: List<Text> = [
