@@ -21,6 +21,27 @@ test "a save leaves just its file, on any disk, and that outlasts a power cut" {
   expect Fs.files == Map.of_pairs([("drop.lace", encode(raindrop))])
 }
 
+test "a name that's taken is refused as that, even on a full disk, and its file is kept" {
+  Fs.files["drop.lace"] = copy "theirs".bytes
+  files = copy Fs.files
+  expect save("drop", raindrop) == "drop.lace already exists."
+  Fs.free_bytes = each(0, 100)
+  expect save("drop", raindrop) == "drop.lace already exists."
+  expect save("other", raindrop) == "Can't write other.lace."
+  expect Fs.files == files
+}
+
+test "whichever change of a save fails, it's either made or leaves the folder as it was" {
+  Fs.files["other.lace"] = copy "theirs".bytes
+  files = copy Fs.files
+  Fs.failing_changes = [each(0..10)]
+  if save("drop", raindrop) == "Can't write drop.lace." {
+    expect Fs.files == files
+  } else {
+    expect load("drop") == :own_chart(raindrop)
+  }
+}
+
 test "a save is cut short by a failing disk only if that has no hard links" {
   Fs.supports_links = each(true, false)
   calls = each(0..=30)

@@ -373,26 +373,15 @@ test "a save changes nothing, and loads back without the pins and snags" {
   expect session.game == raindrop().game
 }
 
-test "a refused save costs nothing, and leaves the folder as it was" {
+// What a refused save leaves on the disk is tested in folder.tests.
+test "a refused save costs nothing" {
   var session = raindrop()
   _ = session.respond("pin e5")
-  (before, files) = (copy session, copy Fs.files)
+  before = copy session
   expect session.respond("save kite") == "kite.lace already exists."
-  Fs.free_bytes = each(0, 100)
-  expect session.respond("save kite") == "kite.lace already exists."
+  Fs.free_bytes = 0
   expect session.respond("save drop") == "Can't write drop.lace."
-  expect session == before and Fs.files == files
-}
-
-test "whichever step of a save fails, it's either made or leaves no file" {
-  var session = raindrop()
-  files = copy Fs.files
-  Fs.failing_changes = [each(0..10)]
-  if session.respond("save drop") == "Can't write drop.lace." {
-    expect Fs.files == files
-  } else {
-    expect folder.load("drop") == :own_chart(session.game.puzzle)
-  }
+  expect session == before
 }
 
 test "a refused load costs nothing, even if that name is in the book" {
