@@ -1,7 +1,7 @@
 import ./knit_drawing { knit_drawing }
 import ./patterns { Pattern }
 import ./picture { lace_looks, with_threads }
-import ./samples { Sketch, file_of, holes, kite_lines, ring_lines }
+import ./samples { Sketch, file_of, holes, kite_lines, ladder, ring_lines }
 
 fn with_line(lines: [Text], number: Int, line: Str) -> Text {
   var changed = copy lines
@@ -11,9 +11,27 @@ fn with_line(lines: [Text], number: Int, line: Str) -> Text {
 
 fn drawing_of(width: Int, rows: Int) -> Text { "{"O".repeat(width)}\n".repeat(rows) }
 
-fn ladders(width: Int, rows: Int) -> Text {
-  row = "{"O   ".repeat(width)}\n"
-  row + "{"|   ".repeat(width)}\n{row}".repeat(rows - 1)
+fn ladders(width: Int, rows: Int) -> Text { file_of(ladder(drawing_of(width, rows)), "   \n") }
+
+fn fault_in(bytes: [u8]) -> Fault? {
+  _ = decode(bytes) catch fault { return fault }
+  none
+}
+
+fn check_round_trip(puzzle: Puzzle) {
+  on_screen = with_threads(puzzle.chart, lace_looks(puzzle.target))[1..].map(line => "{line[4..]}")
+  expect encode(puzzle) == file_of(on_screen).bytes
+  expect decode(encode(puzzle)) == :own_chart(puzzle)
+}
+
+fn damaged(lines: [Text], damage: [(u16, u8)]) -> List<u8> {
+  symbols = "Oo. |/\\X\n"
+  var bytes = file_of(lines).into_bytes()
+  for (at, choice) in damage.first_items(2) {
+    bytes[at % bytes.size] = symbols[choice % symbols.size]
+  }
+
+  bytes
 }
 
 test "a drawing is read as drawn, whatever its spaces" {
@@ -50,11 +68,6 @@ test "a lace has 5 to 20 rows of 5 to 11 stitches" {
   } else {
     expect fault_in(file) is none
   }
-}
-
-fn fault_in(bytes: [u8]) -> Fault? {
-  _ = decode(bytes) catch fault { return fault }
-  none
 }
 
 test "a file has a hole, and at most 10,000 bytes" {
@@ -190,28 +203,12 @@ test "a number of pins reads back, even where the chart needs more than 99" {
   expect puzzle.pins_allowed() == 110 and decode(encode(puzzle)) == :own_chart(puzzle)
 }
 
-fn check_round_trip(puzzle: Puzzle) {
-  on_screen = with_threads(puzzle.chart, lace_looks(puzzle.target))[1..].map(line => "{line[4..]}")
-  expect encode(puzzle) == file_of(on_screen).bytes
-  expect decode(encode(puzzle)) == :own_chart(puzzle)
-}
-
 test "a pattern is written as it's shown, and reads back" (seed: Int) {
   check_round_trip(each(Pattern.all).puzzle(seed))
 }
 
 test "so is a drawing" (sketch: Sketch, seed: Int) {
   check_round_trip(knit_drawing(sketch.lace(), seed))
-}
-
-fn damaged(lines: [Text], damage: [(u16, u8)]) -> List<u8> {
-  symbols = "Oo. |/\\X\n"
-  var bytes = file_of(lines).into_bytes()
-  for (at, choice) in damage.first_items(2) {
-    bytes[at % bytes.size] = symbols[choice % symbols.size]
-  }
-
-  bytes
 }
 
 test "what an editor adds unseen changes neither a lace nor a refusal" (damage: List<(u16, u8)>) {

@@ -86,7 +86,22 @@ pub const kite_lines: List<Text> = [
 
 pub const ring_lines: List<Text> = ["..O..", ".O.O.", ".O.O.", "..O..", "....."]
 
-pub fn file_of(lines: [Text]) -> Text { lines.map(line => "{line}\n").join("") }
+pub const bell_lines: List<Text> = [". . O . .", ". O O O .", ". O O O .", "O O O O O", ". . O . ."]
+
+// The lines of a chart whose threads are all straight. Each word of `drawing` is one of its rows.
+pub fn ladder(drawing: Str) -> List<Text> {
+  var lines = List<Text>()
+  for row in drawing.words() {
+    if not lines.is_empty() { lines.push(row.char_list().map(_ => "|").join("   ")) }
+    lines.push(row.char_list().map(symbol => "{symbol}").join("   "))
+  }
+
+  lines
+}
+
+pub fn file_of(lines: [Text], line_end: Str = "\n") -> Text {
+  lines.map(line => "{line}{line_end}").join("")
+}
 
 pub type Columns = Int where 5 <= it <= 11
 pub type Rows = Int where 5 <= it <= 20
