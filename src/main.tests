@@ -3,18 +3,46 @@ import server/scenarios {
   CommandResult, becomes_true, main_host, read_file, run_command, start_command, write_file,
 }
 import sim
+import ./patterns { Pattern }
+import ./session { help }
 import ./samples { bell_lines, file_of, kite_lines, ladder }
 
 fn with_tool(scene: fn()) { scenarios.run(main, autostart: false, scene) }
 
-// The first line and the last of each reply, after the welcome.
-fn outline(arguments: Str, typed: [Text]) -> List<Text> {
+// The board that the game opens with, and then the reply to each line.
+fn replies(arguments: Str, typed: [Text]) -> List<Text> {
   played = run_command(arguments, input: file_of(typed))
   expect played.exit_code == 0 and played.stderr == ""
-  played.stdout.trim_prefix(welcome).trim().split_text("\n\n\n").map(reply => {
-    lines = reply.lines()
-    if lines.size == 1 { "{reply}" } else { "{lines[0].trim()} … {lines[lines.size - 1]}" }
-  })
+  played.stdout.trim_prefix(welcome).trim().split_text("\n\n\n").map(reply => "{reply}")
+}
+
+// A reply's first line and its last.
+fn outline_of(reply: Str) -> Text {
+  lines = reply.lines()
+  if lines.size == 1 { "{reply}" } else { "{lines[0].trim()} … {lines[lines.size - 1]}" }
+}
+
+fn outline(arguments: Str, typed: [Text]) -> List<Text> {
+  replies(arguments, typed).map(reply => outline_of(reply))
+}
+
+// A line to type, and the outline of its reply.
+type Turn = (Text, Text)
+
+// Plays the turns and checks them. Returns the opening board and the replies in full.
+fn play_turns(arguments: Str, turns: [Turn]) -> List<Text> {
+  shown = replies(arguments, turns.map(turn => turn.0))
+  expect shown[1..].map(reply => outline_of(reply)) == turns.map(turn => turn.1)
+  shown
+}
+
+// The lines of threads in a board whose chart has this many columns.
+fn threads_in(board: Str, width: Int) -> List<Text> {
+  lines = board.split_text("\n\n").list()[1].lines()[2..]
+  List.filled_by(
+    lines.size / 2,
+    row => "{lines[2 * row + 1].first_bytes(4 * width + 1)[4..].trim_end()}",
+  )
 }
 
 // The replies to just the hints among these lines.
@@ -29,7 +57,15 @@ fn kite_board(pins_left: Str) -> Text {
   "Pattern 10 of 10: kite (own chart) … Pins left: {pins_left}. Snags left: 1 of 1."
 }
 
+// The same for the raindrop.
+fn raindrop_board(pins_left: Str) -> Text {
+  "Pattern 1 of 9: raindrop (seed 1) … Pins left: {pins_left}. Snags left: 1 of 1."
+}
+
 const winning_run = "The run … Type next, reknit or patterns."
+
+const pattern_list =
+  "Pattern    Pins  Snags … Choose one by its name or its number, as in: play heart"
 
 // The files of two laces that are made by a snag at a1. The shorter run needs a pin at a4.
 const short_run = file_of(ladder("O.... O.... O.... ..... ....."))
@@ -97,6 +133,58 @@ test "the command line takes whatever play or load does" with scenarios {
 
 // Playing
 
+test "a refused move is explained, and the game goes on" with scenarios {
+  with_tool(() => {
+    turns: List<Turn> = [
+      ("undo", "There's nothing to undo."),
+      ("reset", "There are no pins or snags to take back."),
+      ("unpin a1", "a1 has no pin in it."),
+      ("pin a1 a2", "You have 1 pin left, which is all that's allowed."),
+      ("snag a1 b1", "You have 1 snag left, which is all that's allowed."),
+      ("pin a1", raindrop_board("0 of 1")),
+      ("snag a1", "a1 has a pin in it."),
+      ("snag c1", "The run … Pins left: 0 of 1. Snags left: 0 of 1. Undo is free."),
+      ("snag e1", "You have 0 snags left. Undo to get one back."),
+      ("pin c2", "c2 is already a hole. Undo to knit it back up."),
+      ("hint", "Something has gone wrong at a1. Try: undo"),
+      (
+        "unpin a1",
+        "Pattern 1 of 9: raindrop (seed 1) … Pins left: 1 of 1. Snags left: 0 of 1. Undo is free.",
+      ),
+      ("hint", "Something has gone wrong at e5. Try: undo"),
+      ("reset", raindrop_board("1 of 1")),
+      (
+        "undo",
+        "Pattern 1 of 9: raindrop (seed 1) … Pins left: 1 of 1. Snags left: 0 of 1. Undo is free.",
+      ),
+    ]
+
+    _ = play_turns("--seed 1", turns)
+  })
+}
+
+test "a mistyped line is explained, and a command may be short" with scenarios {
+  with_tool(() => {
+    turns: List<Turn> = [
+      ("purl a1", `I don't know "purl". Type help for the commands.`),
+      ("undo 3", "Type undo by itself."),
+      ("s", "Say which stitches, as in: snag c2"),
+      ("pin e5 f1", `There's no stitch "f1". They run from a1 to e6.`),
+      ("play 10", "Give a pattern's name or number. Type patterns for the list."),
+      ("?", outline_of(help)),
+      ("P E5,e05", raindrop_board("0 of 1")),
+      ("s c1", winning_run),
+      ("u", raindrop_board("0 of 1")),
+      ("", raindrop_board("0 of 1")),
+      ("q", "Cast off. Goodbye!"),
+    ]
+
+    shown = play_turns("--seed 1", turns)
+    expect shown[6] == help
+    expect replies("--seed 1", turns.map(turn => turn.0) + ["snag c1"]) == shown
+  })
+}
+
 test "a lace with its own chart is played from the command line" with scenarios {
   with_tool(() => {
     write_file("kite.lace", file_of(kite_lines))
@@ -131,12 +219,88 @@ test "a lace is made with pins left over, or with a spare one in it" with scenar
   })
 }
 
+test "pulling out pins lets their runs go on, and the lace stays marked as made" with scenarios {
+  with_tool(() => {
+    write_kite("pins 0\n")
+    turns: List<Turn> = [
+      ("pin g4 e5", kite_board("0 of 2")),
+      ("snag d1", winning_run),
+      ("unpin g4 e5", "The run … Pins left: 2 of 2. Snags left: 0 of 1. Undo is free."),
+      ("hint", "Something has gone wrong at g4. Try: undo"),
+      ("save copy", "Saved copy.lace."),
+      ("patterns", pattern_list),
+      ("load copy", "Pattern 11 of 11: copy (own chart) … Pins left: 2 of 2. Snags left: 1 of 1."),
+    ]
+
+    shown = play_turns("kite --seed 3", turns)
+    expect shown[3].lines()[2..5] == [
+      " 4  . . O O O . O   g4 lets go",
+      " 5  . . . O O . O   e5 g5 let go",
+      " 6  . . . O O . O   e6 g6 let go",
+    ]
+    expect shown[3].contains("Holes: 14 right (O), 0 missing (-), 5 extra (+).")
+    expect shown[6].contains("10 kite          2      1  made\n")
+    expect read_file("copy.lace") == read_file("kite.lace")
+  })
+}
+
+test "a long line in a run goes on in the next" with scenarios {
+  with_tool(() => {
+    whole_row = "........... "
+    write_file("band.lace", file_of(ladder("{whole_row.repeat(9)}OOOOOOOOOOO {whole_row}")))
+    turns: List<Turn> = [
+      (
+        "pin a11 b11 c11 d11 e11 f11 g11 h11 i11 j11 k11",
+        "Pattern 10 of 10: band (own chart) … Pins left: 0 of 11. Snags left: 11 of 11.",
+      ),
+      ("snag a10 b10 c10 d10 e10 f10 g10 h10 i10 j10 k10", winning_run),
+    ]
+
+    expect play_turns("band", turns)[2].lines()[2..6] == [
+      "10  @ @ @ @ @ @ @ @ @ @ @   a10 b10 c10 d10 e10 f10 g10 h10 i10 j10 k10 are",
+      "                            snagged",
+      "11  P P P P P P P P P P P   a11 b11 c11 d11 e11 f11 g11 h11 i11 j11 k11 are",
+      "                            pinned",
+    ]
+  })
+}
+
+test "the whole book is made, and then starts again on a new chart" with scenarios {
+  with_tool(() => {
+    solutions: List<(Text, Text)> = [
+      ("pin d6", "snag c1"),
+      ("pin e2 e7", "snag d1"),
+      ("pin e3 g3 i8", "snag f1"),
+      ("pin c7 d7 f7 g7", "snag e1"),
+      ("pin h2 d3 g8", "snag d1 h1"),
+      ("pin e4 g4 d6 f6 h6", "snag f1 f5"),
+      ("pin a4 k4 b5 h9 i9", "snag c1 i1 h2"),
+      ("pin b5 d5 j6 g8 c9", "snag b1 j1 c5 i5"),
+      ("pin h2 i4 c5 i5 b8 g8", "snag e1 g1 c3 i3 d6"),
+    ]
+
+    var typed = List<Text>()
+    for (pins, snags) in solutions { typed.append([pins, snags, "next"]) }
+    shown = replies("--seed 445", typed + ["patterns"])
+    for place, pattern in Pattern.all {
+      ending = if pattern == :snowflake { "You've made every pattern! " } else { "" }
+      expect shown[3 * place].contains("Pattern {place + 1} of 9: {pattern.name} (seed 445)\n")
+      expect shown[3 * place + 2].ends_with(
+        "That's the {pattern.name}, stitch for stitch!\n{ending}Type next, reknit or patterns."
+      )
+    }
+
+    expect shown[27].starts_with("Pattern 1 of 9: raindrop (seed 447)\n")
+    expect shown[28].count("  made\n") == 9
+  })
+}
+
 // Hints
 
 test "hints pass over one spare pin, but not over two" with scenarios {
   with_tool(() => {
     write_kite("pins 3\n")
-    turns: List<(Text, Text)> = [
+    turns: List<Turn> = [
       ("pin d2", kite_board("2 of 3")),
       ("hint", "The target has a hole at d2. Try: unpin d2"),
       ("undo", kite_board("3 of 3")),
@@ -151,7 +315,7 @@ test "hints pass over one spare pin, but not over two" with scenarios {
       ("hint", "The lace is finished."),
     ]
 
-    expect outline("kite", turns.map(turn => turn.0))[1..] == turns.map(turn => turn.1)
+    _ = play_turns("kite", turns)
   })
 }
 
@@ -183,6 +347,75 @@ test "a hint names a pin in a hole before a harmless one, and after a wrong snag
       "The target has a hole at f6. Try: unpin f6",
       "One of your pins is needed somewhere else. Try: unpin a1",
     ]
+  })
+}
+
+// A drawing's charts
+
+test "a drawing takes a second snag so that it takes a pin, on each of its charts" with scenarios {
+  with_tool(() => {
+    write_file("stairs.lace", "O....\nOO...\nOOO..\nOOOO.\nOOOO.\n")
+    turns: List<Turn> = [
+      ("hint", "Every stitch that holds e5 will be a hole. Try: pin e5"),
+      ("pin e5", "Pattern 10 of 10: stairs (seed 2) … Pins left: 0 of 1. Snags left: 2 of 2."),
+      ("snag a1 d5", winning_run),
+      ("reknit", "Pattern 10 of 10: stairs (seed 3) … Pins left: 1 of 1. Snags left: 2 of 2."),
+      ("reknit", "Pattern 10 of 10: stairs (seed 4) … Pins left: 1 of 1. Snags left: 2 of 2."),
+    ]
+
+    shown = play_turns("stairs --seed 2", turns)
+    expect [0, 4, 5].map(turn => threads_in(shown[turn], 5)) == [
+      [`| \   \ |   |   |`, `|   | \   \ |   |`, `|   |   | \   \ |`, `| \ |   |     X`],
+      [`| \   \ |   |   |`, `|   | \   \ |   |`, `|   |   | \   \ |`, `|   |   |     X`],
+      [`| \   \ |   | / |`, `|   | \   \ | \ |`, `|   |   | \   \ |`, `|   | / |     X`],
+    ]
+  })
+}
+
+test "the largest drawing gets the chart that its seed has always given" with scenarios {
+  with_tool(() => {
+    rows = """
+      ......OO... OOO..OOO..O .O.OO.OO..O ...O....OOO OOO.O.OO.OO
+      O.O.O..O.O. OOO.O...OO. .O...O.OO.. O..OOOOO..O O..OO..OOO.
+      OO.O....OOO .OO...OO.OO OOO...OOOO. .O.....O.OO ..O...O.O.O
+      ...O...O... ....O..O... O...O....OO O.O..OOOOOO OOOOO..O.OO
+      """
+    write_file("moss.lace", rows.replace(" ", "\n"))
+    turns: List<Turn> = [
+      ("reknit", "Pattern 10 of 10: moss (seed 0) … Pins left: 23 of 23. Snags left: 27 of 27."),
+      ("patterns", pattern_list),
+      ("save fern", "Saved fern.lace."),
+      (
+        "load fern",
+        "Pattern 11 of 11: fern (own chart) … Pins left: 23 of 23. Snags left: 27 of 27.",
+      ),
+    ]
+
+    shown = play_turns("moss --seed -1", turns)
+    expect shown[0].ends_with("Pins left: 21 of 21. Snags left: 27 of 27.")
+    expect threads_in(shown[0], 11) == [
+      `|   |   |   |   | /   / |   |   |   |   |`,
+      `|   |     X       X   X   X     |   |   |`,
+      `| \ |   |   |   | / | \   X   X     |   |`,
+      `|   |     X   X     |   |     X     |   |`,
+      `|   |   |   |   |   | \ |   | \ |   |   |`,
+      `|   |   | \ |   |   | / |     X     |   |`,
+      `|   | \   X   X   \   \ | /   / |   |   |`,
+      `  X     |   | /   / |   |   |     X   / |`,
+      `|   | \ |   |   |   |   |   |   |     X`,
+      `| \   \ |   |   | / |   | \ |   | \ | \ |`,
+      `|   |     X   \ |   |   | /   / |   |   |`,
+      `|   | / |   |   |   |   |   | \ |   |   |`,
+      `|   |   |   |   |   |   | \ |   |   |   |`,
+      `| \   X     |   |   |     X   X     |   |`,
+      `|   |   | \   \ |   |     X   \ |   | \ |`,
+      `| /   X   X   \   \ |   |   | \ |   |   |`,
+      `|   | / |   | / |   |   |   |   | / |   |`,
+      `|   |   |   |   | \   \ |   | /   / |   |`,
+      `|     X   X       X     |   | / | \ |   |`,
+    ]
+    expect shown[2].contains("10 moss         23     27\n")
+    expect threads_in(shown[4], 11) == threads_in(shown[1], 11)
   })
 }
 
@@ -301,6 +534,40 @@ test "refused loads and saves leave a move to undo, and the file as it was" with
       "Pattern 5 of 9: heart (seed 1) … Pins left: 3 of 3. Snags left: 2 of 2.",
     ]
     expect read_file("kite.lace") == "not a lace\n"
+  })
+}
+
+test "each bad file is refused for its own reason, and the game goes on" with scenarios {
+  with_tool(() => {
+    column = ladder(".O... ".repeat(5))
+    files: List<(Text, List<Text>)> = [
+      ("tight", [". O . . ."] + column[1..]),
+      ("narrow", List.filled(5, Text(".O.."))),
+      ("wide", List.filled(5, Text(".O.........."))),
+      ("tall", ladder(".O... ".repeat(21))),
+      ("short", List.filled(4, Text(".O...")) + ["pins 4"]),
+      ("ragged", column[..4] + [".   O   .   ."] + column[5..]),
+      ("loose", column[..1] + ["|   |       |   |"] + column[2..]),
+      ("gap", column + ["", "pins 4"]),
+      ("plain", ladder("..... ".repeat(5))),
+    ]
+
+    for (name, lines) in files { write_file("{name}.lace", file_of(lines)) }
+    turns: List<Turn> = [
+      ("pin e5", raindrop_board("0 of 1")),
+      ("load tight", "tight.lace, line 1: a chart's row needs no indent and 3-space gaps."),
+      ("load narrow", "narrow.lace, line 1: a row needs 5 to 11 stitches."),
+      ("load wide", "wide.lace, line 1: a row needs 5 to 11 stitches."),
+      ("load tall", "tall.lace, line 41: a lace has at most 20 rows."),
+      ("load short", "short.lace: a lace needs at least 5 rows."),
+      ("load ragged", "ragged.lace, line 5: this row isn't as wide as the first."),
+      ("load loose", "loose.lace, line 2: a stitch below this line has no thread."),
+      ("load gap", "gap.lace, line 10: write pins 0 to 99 straight after the last row."),
+      ("load plain", "plain.lace: a lace needs at least one hole."),
+      ("snag c1", winning_run),
+    ]
+
+    _ = play_turns("--seed 1", turns)
   })
 }
 

@@ -22,7 +22,7 @@ pub const welcome = """
   Type one command on each line, such as "pin b4", "snag c1", "undo" or "help".
   """
 
-const help = """
+pub const help = """
   Each stitch (.) is held by the threads that come down to it from the row above:
 
     .          .          .   .       .   .
