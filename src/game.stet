@@ -40,6 +40,30 @@ pub type Refusal =
   | nothing_to_reset
   | nothing_to_undo
 
+// `game` is the one that refused.
+pub fn Refusal.message(self, game: Game) -> Text {
+  claim terminates
+
+  chart = game.puzzle.chart
+  match self {
+    :already_open(at) => "{chart.name(at)} is already a hole. Undo to knit it back up."
+    :pinned(at) => "{chart.name(at)} has a pin in it."
+    :not_pinned(at) => "{chart.name(at)} has no pin in it."
+    :too_few_pins =>
+      shortage(game.pins_left().with_noun("pin", "pins"), game.marks.pins, "Unpin or undo")
+    :too_few_snags =>
+      shortage(game.snags_left().with_noun("snag", "snags"), game.marks.snags, "Undo")
+    :nothing_to_reset => "There are no pins or snags to take back."
+    :nothing_to_undo => "There's nothing to undo."
+  }
+}
+
+// Only a pin or a snag that's been placed can be got back.
+fn shortage(left: Str, placed: [Stitch], remedy: Str) -> Text {
+  if placed.is_empty() { return "You have {left} left, which is all that's allowed." }
+  "You have {left} left. {remedy} to get one back."
+}
+
 pub fn Game.new(take puzzle: Puzzle) -> Game {
   claim result.puzzle == old puzzle and result.marks == Marks {} and result.past.is_empty()
 

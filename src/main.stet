@@ -5,7 +5,8 @@ import cli
 import file_details
 import io
 import system
-import ./session { Session, welcome }
+import ./guide { welcome }
+import ./session { Session }
 
 // No file is ever replaced. A name is taken only by create_new or a hard link, which every disk
 // refuses if it isn't free, and only a file from create_new is open for writing.

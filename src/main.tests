@@ -3,8 +3,8 @@ import server/scenarios {
   CommandResult, becomes_true, main_host, read_file, run_command, start_command, write_file,
 }
 import sim
+import ./guide { help }
 import ./patterns { Pattern }
-import ./session { help }
 import ./samples { bell_lines, file_of, kite_lines, ladder }
 
 fn with_tool(scene: fn()) { scenarios.run(main, autostart: false, scene) }

@@ -3,7 +3,8 @@ import ./book { Name, Page, can_be_saved, is_from, is_stuck_on, new_book }
 import ./chart { Chart, Marks, Stitch, has_lost_its_hold }
 import ./command { Command, parse, parse_opening }
 import ./folder
-import ./game { Game, Move, Refusal, is_allowed, is_made }
+import ./game { Game, Move, is_allowed, is_made }
+import ./guide { help }
 import ./hint { has_gone_wrong, hint_for, pins_to_place }
 import ./lace_file { Contents, fits_a_file, is_sound }
 import ./patterns { Pattern }
@@ -11,50 +12,6 @@ import ./picture {
   compact, game_looks, lace_looks, on_a_sweater, side_by_side, titled, with_threads,
 }
 import ./report
-
-pub const welcome = """
-  LACE FROM ONE SNAG
-
-  Snag a stitch, and a run travels down the threads: a stitch lets go once
-  everything holding it has. A pinned stitch never does. Place your pins, then
-  snag, so that the holes (O) match the target exactly.
-
-  Type one command on each line, such as "pin b4", "snag c1", "undo" or "help".
-  """
-
-pub const help = """
-  Each stitch (.) is held by the threads that come down to it from the row above:
-
-    .          .          .   .       .   .
-    |          | \\        | /           X
-    .          .   .      .           .   .
-    plain      split      merge       cross
-
-  A run takes both sides of a split, and changes sides at a cross. It passes a
-  merge only if all of the stitches above have let go. The top row is on the
-  needle, so only a snag can drop it. You can snag a stitch in any row.
-  A hole is O, a snagged stitch is @, and a pin is P.
-
-    pin c4 e2    (p)  pin one or more stitches, before a run gets there
-    snag c1      (s)  snag one or more stitches, and watch the run
-    unpin c4          take a pin back, which lets go any run that it held
-    undo         (u)  take back your last move, for free
-    reset             take back all of your pins and snags
-    hint              suggest a next step
-    show              show the chart and the target, as an empty line does
-    patterns          list the patterns
-    play heart        start a pattern, by its name or its number
-    next              start the next pattern
-    reknit            start this pattern on a new chart
-    load kite         add kite.lace to the book, and start it
-    save kite         write this chart and its target to a new file, kite.lace
-    quit         (q)  stop
-
-  To draw a lace of your own, make a file such as kite.lace with 5 to 20 equal
-  rows of 5 to 11 stitches. Write O for a hole, and a dot for a whole stitch.
-  To choose how many pins come with it, from 0 to 99, put a line such as
-  "pins 4" straight after the last row. You always get enough to make it.
-  """
 
 // `place` and `made` are places in the book, counted from 0.
 pub type Session {
@@ -293,7 +250,7 @@ pub fn Session.respond(edit self, line: Str) -> Text {
   match command {
     :load(name) => @add(name, folder.load(name)) catch mistake { mistake.message }
     :save(name) => folder.save(name, @game.puzzle)
-    else => @obey(command) catch refusal { @explain(refusal) }
+    else => @obey(command) catch refusal { refusal.message(@game) }
   }
 }
 
@@ -393,29 +350,6 @@ fn Session.advice(self) -> Text {
     :snag(at) => "No run will open {chart.name(at)} for you. Try: snag {chart.name(at)}"
     :already_won => "The lace is finished."
   }
-}
-
-fn Session.explain(self, refusal: Refusal) -> Text {
-  claim terminates
-
-  chart = @game.puzzle.chart
-  match refusal {
-    :already_open(at) => "{chart.name(at)} is already a hole. Undo to knit it back up."
-    :pinned(at) => "{chart.name(at)} has a pin in it."
-    :not_pinned(at) => "{chart.name(at)} has no pin in it."
-    :too_few_pins =>
-      shortage(@game.pins_left().with_noun("pin", "pins"), @game.marks.pins, "Unpin or undo")
-    :too_few_snags =>
-      shortage(@game.snags_left().with_noun("snag", "snags"), @game.marks.snags, "Undo")
-    :nothing_to_reset => "There are no pins or snags to take back."
-    :nothing_to_undo => "There's nothing to undo."
-  }
-}
-
-// Only a pin or a snag that's been placed can be got back.
-fn shortage(left: Str, placed: [Stitch], remedy: Str) -> Text {
-  if placed.is_empty() { return "You have {left} left, which is all that's allowed." }
-  "You have {left} left. {remedy} to get one back."
 }
 
 fn paragraphs(parts: [Text]) -> Text {

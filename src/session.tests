@@ -1,4 +1,5 @@
 import system { FakeDisk }
+import ./guide { welcome }
 import ./samples { file_of, kite_lines, ring_lines }
 
 fn disk_with_laces() -> FakeDisk {
@@ -265,11 +266,6 @@ test "the welcome, the help and the list of patterns fit in 80 columns" {
   for text in [copy welcome, session.respond("help"), session.respond("patterns")] {
     expect text.lines().all(line => line.size <= 80)
   }
-}
-
-test "the help tells of loading, saving and choosing the pins" {
-  expect help.contains("  load kite  ") and help.contains("  save kite  ")
-  expect help.contains("pins 4")
 }
 
 fn Session.title_after(edit self, line: Str) -> Text { @respond(line).lines()[0] }
