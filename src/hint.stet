@@ -1,32 +1,68 @@
 // Suggests a next step. A player who follows every hint wins, from any position.
-import ./chart { Stitch, holes_stay_open }
+part hint_proofs
+
+import ./chart { Stitch, has_lost_its_hold, holes_stay_open }
 import ./game { Game }
 import ./puzzle { a_chart_has_one_solution, the_solution_makes_the_target }
 
-pub type Hint = undo(mistake: Stitch) | unpin(Stitch) | pin(Stitch) | snag(Stitch) | already_won
+// There's a case for each reason that a hint can give.
+type Hint =
+  | undo(mistake: Stitch)
+  | unpin_a_hole(Stitch)
+  | unpin_to_reuse(Stitch)
+  | pin(Stitch)
+  | snag(Stitch)
+  | already_won
+
+// The hint in words, which end with a command to type.
+pub fn advice(game: Game) -> Text {
+  claim (result == "The lace is finished.") == game.is_won()
+  claim is_true_advice(game, hint_for(game), result)
+
+  chart = game.puzzle.chart
+  match hint_for(game) {
+    :undo(at) => "Something has gone wrong at {chart.name(at)}. Try: undo"
+    :unpin_a_hole(at) => "The target has a hole at {chart.name(at)}. Try: unpin {chart.name(at)}"
+    :unpin_to_reuse(at) => "One of your pins is needed somewhere else. Try: unpin {chart.name(at)}"
+    :pin(at) => "Every stitch that holds {chart.name(at)} will be a hole. Try: pin {chart.name(at)}"
+    :snag(at) => "No run will open {chart.name(at)} for you. Try: snag {chart.name(at)}"
+    :already_won => "The lace is finished."
+  }
+}
 
 // Only the solution makes the target, so any other mark is a mistake. The exception is a spare pin
 // in a stitch that the target leaves whole, so long as there are enough pins left to finish.
-pub fn hint_for(game: Game) -> Hint {
+fn hint_for(game: Game) -> Hint {
   claim (result == :already_won) == game.is_won()
   claim (result is :undo(_)) == has_to_go_back(game)
   claim is_good_advice(game, result)
 
-  // A wrong snag is named first, and then a pin in a hole.
+  // A wrong snag is named first, then a pin in a hole, and then any other that can't be spared.
   claim if not has_all(game.puzzle.solution.snags, game.marks.snags) {
     result is :undo(at) and game.marks.snags.has(at)
   } else if earliest_pin_in_a_hole(game) is some(at) {
-    result == :undo(at) or result == :unpin(at)
+    result == :undo(at) or result == :unpin_a_hole(at)
+  } else if earliest_unneeded_pin(game) is some(at) and not can_spare_a_pin(game) {
+    result == :undo(at) or result == :unpin_to_reuse(at)
   }
 
   proof if game.is_won() { a_chart_has_one_solution(game.puzzle, game.marks) }
   proof staying_on_course_wins(game)
+  proof pins_add_up(game)
   marks = game.marks
   solution = game.puzzle.solution
   if first_not_in(marks.snags, solution.snags) is some(at) { return :undo(at) }
-  if first_stray_pin(game) is some(at) {
-    // After a snag, pulling the pin out could let a run go too far.
-    return if marks.snags.is_empty() { :unpin(at) } else { :undo(at) }
+
+  // After a snag, pulling a pin out could let a run go too far.
+  can_unpin = marks.snags.is_empty()
+
+  // A pin in a hole has to go in any case, and that may leave enough to finish.
+  if marks.pins.first_where(pin => game.puzzle.target[pin]) is some(at) {
+    return if can_unpin { :unpin_a_hole(at) } else { :undo(at) }
+  }
+
+  if pin_to_reuse(game) is some(at) {
+    return if can_unpin { :unpin_to_reuse(at) } else { :undo(at) }
   }
 
   open = game.open()
@@ -36,23 +72,10 @@ pub fn hint_for(game: Game) -> Hint {
   :already_won
 }
 
-fn first_stray_pin(game: Game) -> Stitch? {
-  claim (result is none) == are_pins_in_place(game)
-  claim if result is some(at) { is_stray(game, at) }
-  claim if earliest_pin_in_a_hole(game) is some(at) { result == at }
+fn pin_to_reuse(game: Game) -> Stitch? {
+  claim result == if is_short_of_pins(game) { earliest_unneeded_pin(game) } else { none }
 
-  // With no pins to spare, none is passed over.
-  claim if game.puzzle.pins_allowed() == game.puzzle.solution.pins.size {
-    result
-      == (earliest_pin_in_a_hole(game)
-        else first_not_in(game.marks.pins, game.puzzle.solution.pins))
-  }
-
-  proof pins_add_up(game)
   (placed, needed) = (game.marks.pins, game.puzzle.solution.pins)
-
-  // A pin in a hole has to go in any case, and that may leave enough to finish.
-  if placed.first_where(at => game.puzzle.target[at]) is some(at) { return at }
   if game.pins_left() >= needed.count(at => not placed.has(at)) { return none }
   first_not_in(placed, needed)
 }
@@ -61,13 +84,16 @@ fn first_not_in(stitches: [Stitch], others: [Stitch]) -> Stitch? {
   stitches.first_where(at => not others.has(at))
 }
 
+// What the claims above mean
+
 // The stitch that a hint names really is wrong, or really does need its mark.
 spec fn is_good_advice(game: Game, hint: Hint) -> Bool {
   marks = game.marks
   solution = game.puzzle.solution
   match hint {
     :undo(at) => has_gone_wrong(game, at)
-    :unpin(at) => is_stray(game, at)
+    :unpin_a_hole(at) => is_stray(game, at) and game.puzzle.target.get(at) == true
+    :unpin_to_reuse(at) => is_stray(game, at) and game.puzzle.target.get(at) == false
     :pin(at) => is_on_course(game) and solution.pins.has(at) and not marks.pins.has(at)
     :snag(at) => is_on_course(game)
       and solution.snags.has(at)
@@ -77,8 +103,36 @@ spec fn is_good_advice(game: Game, hint: Hint) -> Bool {
   }
 }
 
+// The words are the hint's own, and what they say about its stitch is so.
+spec fn is_true_advice(game: Game, hint: Hint, words: Str) -> Bool {
+  chart = game.puzzle.chart
+  target = game.puzzle.target
+  match hint {
+    :undo(at) => words == "Something has gone wrong at {chart.name(at)}. Try: undo"
+      and has_gone_wrong(game, at)
+    :unpin_a_hole(at) => words
+        == "The target has a hole at {chart.name(at)}. Try: unpin {chart.name(at)}"
+      and game.marks.pins.has(at)
+      and target.get(at) == true
+    :unpin_to_reuse(at) => words
+        == "One of your pins is needed somewhere else. Try: unpin {chart.name(at)}"
+      and game.marks.pins.has(at)
+      and target.get(at) == false
+      and not has_lost_its_hold(chart, target, at)
+      and is_short_of_pins(game)
+    :pin(at) => words
+        == "Every stitch that holds {chart.name(at)} will be a hole. Try: pin {chart.name(at)}"
+      and target.get(at) == false
+      and has_lost_its_hold(chart, target, at)
+    :snag(at) => words == "No run will open {chart.name(at)} for you. Try: snag {chart.name(at)}"
+      and target.get(at) == true
+      and not has_lost_its_hold(chart, target, at)
+    :already_won => game.is_won()
+  }
+}
+
 // The stitch has a wrong snag or a stray pin, or a run has opened it before it was pinned.
-pub spec fn has_gone_wrong(game: Game, at: Stitch) -> Bool {
+spec fn has_gone_wrong(game: Game, at: Stitch) -> Bool {
   solution = game.puzzle.solution
   (game.marks.snags.has(at) and not solution.snags.has(at))
     or is_stray(game, at)
@@ -87,21 +141,19 @@ pub spec fn has_gone_wrong(game: Game, at: Stitch) -> Bool {
 
 spec fn has_all(stitches: [Stitch], wanted: [Stitch]) -> Bool { wanted.all(at => stitches.has(at)) }
 
-pub spec fn pins_to_place(game: Game) -> Int {
+spec fn pins_to_place(game: Game) -> Int {
   game.puzzle.solution.pins.count(at => not game.marks.pins.has(at))
 }
 
-// The pins placed and those still to place come to the solution's, and to more if one isn't needed.
-proof fn pins_add_up(game: Game) {
-  spec placed = game.marks.pins
-  spec needed = game.puzzle.solution.pins
-  claim has_all(needed, placed) == (placed.size + pins_to_place(game) <= needed.size)
+spec fn is_short_of_pins(game: Game) -> Bool { game.pins_left() < pins_to_place(game) }
 
-  missing = needed.filter(at => not placed.has(at))
-  match placed.first_where(at => not needed.has(at)) {
-    some(extra) => pigeonhole(needed + [extra], at => at, placed + missing)
-    none => pigeonhole(placed + missing, at => at, needed)
-  }
+// The lace allows more pins than it needs, and the player still has enough to finish.
+spec fn can_spare_a_pin(game: Game) -> Bool {
+  game.puzzle.pins_allowed() > game.puzzle.solution.pins.size and not is_short_of_pins(game)
+}
+
+spec fn earliest_unneeded_pin(game: Game) -> Stitch? {
+  game.marks.pins.first_where(at => not game.puzzle.solution.pins.has(at))
 }
 
 spec fn earliest_pin_in_a_hole(game: Game) -> Stitch? {
@@ -113,12 +165,11 @@ spec fn is_stray(game: Game, at: Stitch) -> Bool {
   game.marks.pins.has(at)
     and not game.puzzle.solution.pins.has(at)
     and (game.puzzle.target.get(at) == true
-      or (earliest_pin_in_a_hole(game) is none and game.pins_left() < pins_to_place(game)))
+      or (earliest_pin_in_a_hole(game) is none and is_short_of_pins(game)))
 }
 
 spec fn are_pins_in_place(game: Game) -> Bool {
-  game.pins_left() >= pins_to_place(game)
-    and every at in game.marks.pins { game.puzzle.target.get(at) == false }
+  not is_short_of_pins(game) and every at in game.marks.pins { game.puzzle.target.get(at) == false }
 }
 
 // Every mark is part of the solution or a spare pin, and no run has passed a stitch that needs a
@@ -132,74 +183,4 @@ spec fn is_on_course(game: Game) -> Bool {
 
 spec fn has_to_go_back(game: Game) -> Bool {
   not game.marks.snags.is_empty() and not is_on_course(game)
-}
-
-spec fn has_every_mark(game: Game) -> Bool {
-  has_all(game.marks.pins, game.puzzle.solution.pins)
-    and has_all(game.marks.snags, game.puzzle.solution.snags)
-}
-
-// A player who's on course has no extra hole, and has won once every mark is made.
-proof fn staying_on_course_wins(game: Game) {
-  claim if is_on_course(game) {
-    every at, is_open in game.open() {
-      if is_open { game.puzzle.target[at] }
-    }
-  }
-
-  claim if is_on_course(game) and has_every_mark(game) { game.is_won() }
-
-  puzzle = game.puzzle
-  if is_on_course(game) {
-    the_solution_makes_the_target(puzzle)
-    holes_stay_open(puzzle.chart, game.marks, puzzle.solution)
-    if has_every_mark(game) { holes_stay_open(puzzle.chart, puzzle.solution, game.marks) }
-  }
-}
-
-// The hints first undo, then take out stray pins, and then add the marks that are missing.
-spec fn stages_left(game: Game) -> Int {
-  if has_to_go_back(game) { 2 } else if is_on_course(game) { 0 } else { 1 }
-}
-
-spec fn steps_left(game: Game) -> Int {
-  if has_to_go_back(game) { return game.past.size }
-  if is_on_course(game) { game.pins_left() + game.snags_left() } else { game.marks.pins.size }
-}
-
-// Each hint is accepted, and leaves fewer stages, or fewer steps in this one.
-fn follow_a_hint(edit game: Game) {
-  require not game.is_won()
-  claim succeeds
-  claim stages_left(game) <= stages_left(old game)
-  claim stages_left(game) < stages_left(old game) or steps_left(game) < steps_left(old game)
-
-  // There's no extra hole, so the stitch that a hint says to snag is still whole.
-  proof staying_on_course_wins(game)
-  match hint_for(game) {
-    :undo(_) => game.undo()
-    :unpin(at) => game.play(:unpin([at]))
-    :pin(at) => game.play(:pin([at]))
-    :snag(at) => {
-      proof pigeonhole(game.marks.snags + [at], snag => snag, game.puzzle.solution.snags)
-      game.play(:snag([at]))
-    }
-    :already_won => {}
-  }
-}
-
-// From any position, a player who does what each hint says is never refused, and comes to a win.
-pub fn following_the_hints_wins(start: Game) -> Bool {
-  claim never panics
-  claim terminates
-  claim succeeds and result
-
-  var game = copy start
-  while hint_for(game) != :already_won {
-    decreases (stages_left(game), steps_left(game))
-
-    follow_a_hint(edit game)
-  }
-
-  game.is_won()
 }

@@ -5,7 +5,7 @@ test "pins are suggested before snags, and a mistake before either" {
   var game = Game(Puzzle(swatch(), target_with([0, 3])))
   expect hint_for(game) == :pin(6)
   game.play(:pin([3]))
-  expect hint_for(game) == :unpin(3)
+  expect hint_for(game) == :unpin_a_hole(3)
   game.play(:snag([0]))
   expect hint_for(game) == :undo(3)
   game.play(:unpin([3]))
@@ -38,7 +38,7 @@ test "a spare pin is passed over while there are enough left to finish" {
 test "with too few left, the earliest pin that isn't needed is a mistake" {
   var game = game_with(3)
   game.play(:pin([6, 11, 1]))
-  expect hint_for(game) == :unpin(11)
+  expect hint_for(game) == :unpin_to_reuse(11)
   game.play(:snag([0]))
   expect hint_for(game) == :undo(11)
   game.play(:unpin([1]))
@@ -48,7 +48,7 @@ test "with too few left, the earliest pin that isn't needed is a mistake" {
 test "a pin in one of the holes is the first mistake, however many are left" {
   var game = game_with(each(3, 4, 99))
   game.play(:pin([1, 5, 3]))
-  expect hint_for(game) == :unpin(5)
+  expect hint_for(game) == :unpin_a_hole(5)
   game.play(:snag([0]))
   expect hint_for(game) == :undo(5)
 }
@@ -70,7 +70,7 @@ test "following the hints wins from any position" (
     expect (hint == :already_won) == game.is_won()
     match hint {
       :undo(_) => game.undo()
-      :unpin(at) => game.play(:unpin([at]))
+      :unpin_a_hole(at) | :unpin_to_reuse(at) => game.play(:unpin([at]))
       :pin(at) => game.play(:pin([at]))
       :snag(at) => game.play(:snag([at]))
       :already_won => break
@@ -96,6 +96,6 @@ test "the hints pull out no more pins than have to go" (
   spare = game.puzzle.pins_allowed() - needed.size
   can_stay = placed.count(at => needed.has(at)) + min(harmless, spare)
 
-  while hint_for(game) is :unpin(at) { game.play(:unpin([at])) }
+  while hint_for(game) is :unpin_a_hole(at) | :unpin_to_reuse(at) { game.play(:unpin([at])) }
   expect game.marks.pins.size == can_stay
 }

@@ -1,11 +1,11 @@
 // The conversation with the player: a line comes in, and lines go out.
 import ./book { Name, Page, can_be_saved, is_from, is_stuck_on, new_book }
-import ./chart { Chart, Marks, Stitch, has_lost_its_hold }
+import ./chart { Chart, Marks }
 import ./command { Command, parse, parse_opening }
 import ./folder
 import ./game { Game, Move, is_allowed, is_made }
 import ./guide { help }
-import ./hint { has_gone_wrong, hint_for, pins_to_place }
+import ./hint { advice }
 import ./lace_file { Contents, fits_a_file, is_sound }
 import ./patterns { Pattern }
 import ./picture {
@@ -269,7 +269,7 @@ fn Session.obey(edit self, command: Command) -> Text {
       @game.undo()
       @board()
     }
-    :hint => @advice()
+    :hint => advice(@game)
     :show => @board()
     :list_patterns => @pattern_list()
     :choose(place) => @start(place, @seed)
@@ -312,44 +312,6 @@ fn Session.play(edit self, move: Move) -> Text {
 
   parts.push(@status())
   paragraphs(parts)
-}
-
-// The advice is one of these sentences about the stitch, and what it says is so.
-spec fn is_true_advice(game: Game, at: Stitch, advice: Str) -> Bool {
-  name = game.puzzle.chart.name(at)
-  is_hole = game.puzzle.target.get(at) == true
-  is_pinned = game.marks.pins.has(at)
-  is_let_go = has_lost_its_hold(game.puzzle.chart, game.puzzle.target, at)
-  is_short_of_pins = game.pins_left() < pins_to_place(game)
-  (advice == "Something has gone wrong at {name}. Try: undo" and has_gone_wrong(game, at))
-    or (advice == "The target has a hole at {name}. Try: unpin {name}" and is_pinned and is_hole)
-    or (advice == "One of your pins is needed somewhere else. Try: unpin {name}"
-      and is_pinned
-      and not is_hole
-      and not is_let_go
-      and is_short_of_pins)
-    or (advice == "Every stitch that holds {name} will be a hole. Try: pin {name}"
-      and is_let_go
-      and not is_hole)
-    or (advice == "No run will open {name} for you. Try: snag {name}" and is_hole and not is_let_go)
-}
-
-fn Session.advice(self) -> Text {
-  claim (result == "The lace is finished.") == @game.is_won()
-  claim if hint_for(@game) is :undo(at) | :unpin(at) | :pin(at) | :snag(at) {
-    is_true_advice(@game, at, result)
-  }
-
-  chart = @game.puzzle.chart
-  match hint_for(@game) {
-    :undo(at) => "Something has gone wrong at {chart.name(at)}. Try: undo"
-    :unpin(at) if @game.puzzle.target[at] =>
-      "The target has a hole at {chart.name(at)}. Try: unpin {chart.name(at)}"
-    :unpin(at) => "One of your pins is needed somewhere else. Try: unpin {chart.name(at)}"
-    :pin(at) => "Every stitch that holds {chart.name(at)} will be a hole. Try: pin {chart.name(at)}"
-    :snag(at) => "No run will open {chart.name(at)} for you. Try: snag {chart.name(at)}"
-    :already_won => "The lace is finished."
-  }
 }
 
 fn paragraphs(parts: [Text]) -> Text {

@@ -1,4 +1,5 @@
 import system { FakeDisk }
+import ./chart { Stitch }
 import ./guide { welcome }
 import ./samples { file_of, kite_lines, ring_lines }
 
