@@ -1,98 +1,69 @@
-// The pages of the book: the nine patterns that it comes with, and the laces that a player loads.
-import ./chart { Chart }
-import ./knit { Lace, suits }
-import ./knit_drawing { knit_drawing }
-import ./lace_file { Contents, fits_a_file, is_sound }
+// The book of patterns, and which of them the player has made.
+import ./lace_file { Contents, is_sound }
+import ./page { Name, Page, can_be_saved }
 import ./patterns { Pattern }
-import ./puzzle { PinCount, Puzzle }
 
-// What a player may call a lace of their own.
-pub type Name = Text
-  where 1 <= it.size <= 10,
-    it.bytes.all(letter => letter is 'a'..='z'),
-    Pattern.all.all(pattern => pattern.name != it)
+// `made` has places in the book, which are counted from 0.
+pub type Book { pub readonly pages: List<Page>, pub readonly made: List<Size> = [] }
+  claim every page in @pages { can_be_saved(page) }
+  claim @made.all_distinct(place => place) and @made.all(place => place < @pages.size)
 
-pub type Page = built_in(Pattern) | loaded(Name, Contents)
+pub fn Book.new() -> Book {
+  claim result.pages.size == Pattern.all.size and result.made.is_empty()
+  claim every pattern: Pattern { result.pages[Int(pattern)] == :built_in(pattern) }
 
-pub fn new_book() -> List<Page> { Pattern.all.map(pattern => Page.built_in(pattern)) }
-
-pub fn Page.name(self) -> Str {
-  match self {
-    :built_in(pattern) => pattern.name
-    :loaded(name, _) => name
-  }
+  Book { pages: Pattern.all.map(pattern => Page.built_in(pattern)) }
 }
 
-pub fn Page.has_own_chart(self) -> Bool { self is :loaded(_, :own_chart(_)) }
-
-// The puzzle's target is the page's lace, and any number of pins that was chosen is the page's.
-pub spec fn is_from(puzzle: Puzzle, page: Page) -> Bool {
-  match page {
-    :built_in(pattern) => suits(puzzle, pattern.design())
-    :loaded(_, :drawing(lace, pins)) => puzzle.chart.width == lace.width
-      and puzzle.target == lace.holes
-      and puzzle.chosen_pins == pins
-    :loaded(_, :own_chart(own)) => puzzle == own
-  }
-}
-
-pub spec fn can_be_saved(page: Page) -> Bool {
-  if page is :loaded(_, contents) { is_sound(contents) } else { true }
-}
-
-pub fn Page.puzzle(self, seed: Int) -> Puzzle {
-  claim never panics
+// Adds a lace, or replaces the one that has its name, and returns its place.
+pub fn Book.add(edit self, name: Name, contents: Contents) -> Size {
+  proved require is_sound(contents)
   claim terminates
-  claim is_from(result, self)
-  claim if can_be_saved(self) { fits_a_file(result) }
+  claim is_added(name, contents, result, old self, self)
+  claim @made == (old @made).filter(other => other != result)
 
-  match self {
-    :built_in(pattern) => pattern.puzzle(seed)
-    :loaded(_, :drawing(lace, pins)) => knit_drawing(lace, seed).with_pins(pins)
-    :loaded(_, :own_chart(puzzle)) => puzzle
-  }
+  place = @pages.find_where(page => page.name() == name) else @pages.size
+  page = Page.loaded(name, contents)
+  if place < @pages.size { @pages[place] = page } else { @pages.push(page) }
+  @made = @made.filter(other => other != place)
+  place
 }
 
-// Whatever the seed, a drawing's number of pins changes neither its chart, its target nor its
-// snags.
-pub proof fn only_the_pins_differ(name: Name, lace: Lace, pins: PinCount, seed: Int) {
-  spec plain = Page.loaded(name, :drawing(lace, none)).puzzle(seed)
-  spec chosen = Page.loaded(name, :drawing(lace, pins)).puzzle(seed)
-  claim chosen.chart == plain.chart and chosen.target == plain.target
-  claim chosen.snags_allowed() == plain.snags_allowed()
-  claim chosen.pins_allowed() == max(pins, plain.pins_allowed())
+// The lace took the place of the one with its name, or else the next one, and it isn't marked as
+// made. The rest of the book is as it was.
+pub spec fn is_added(
+  name: Name,
+  contents: Contents,
+  place: Int,
+  before: Book,
+  after: Book,
+) -> Bool {
+  place == (before.pages.find_where(page => page.name() == name) else before.pages.size)
+    and after.pages.size == max(before.pages.size, place + 1)
+    and after.pages[place] == :loaded(name, contents)
+    and every other, page in before.pages { other == place or after.pages[other] == page }
+    and every other: Size {
+      after.made.has(other) == (before.made.has(other) and other != place)
+    }
 }
 
-// The pins and the snags allowed. One of the nine needn't be knitted to tell.
-pub fn Page.allowance(self, seed: Int) -> (Size, Size) {
-  claim if @puzzle(seed) returns started {
-    result == (started.pins_allowed(), started.snags_allowed())
-  }
+pub fn Book.mark_as_made(edit self, place: Size) {
+  require place < @pages.size
 
-  if self is :built_in(pattern) { return (pattern.pins, pattern.snags) }
-  puzzle = @puzzle(seed)
-  (puzzle.pins_allowed(), puzzle.snags_allowed())
+  @made.push_unique(place)
 }
 
-const max_seeds_tried = 100
+pub fn Book.is_all_made(self) -> Bool { @made.size == @pages.size }
 
-// The next hundred seeds all give this one chart. No seed is known to be like that.
-pub spec fn is_stuck_on(chart: Chart, page: Page, seed: Int) -> Bool {
-  every step in 1..=100 { page.puzzle(seed +% step).chart == chart }
-}
-
-// The first seed after `seed` that gives some other chart. A small lace has so few charts that
-// neighboring seeds can give the same one.
-pub fn Page.next_seed(self, seed: Int, unlike: Chart) -> Int {
-  claim never panics
-  claim terminates
-  claim @puzzle(result).chart != unlike or is_stuck_on(unlike, self, seed)
-  claim if @puzzle(seed +% 1).chart != unlike { result == seed +% 1 }
-
-  // Seeds are only labels, so it does no harm to wrap after the largest.
-  for step in 1..max_seeds_tried {
-    if @puzzle(seed +% step).chart != unlike { return seed +% step }
+// A line for each pattern, with the pins and snags that it allows on this seed's chart.
+pub fn Book.listing(self, seed: Int) -> Text {
+  var lines: List<Text> = ["   Pattern    Pins  Snags"]
+  for place, page in @pages {
+    (pins, snags) = page.allowance(seed)
+    label = "{"{place + 1}".pad_end(2)} {page.name()}"
+    line = "{label.pad_end(14)}{"{pins}".pad_start(4)}{"{snags}".pad_start(7)}"
+    lines.push(if @made.has(place) { "{line}  made" } else { line })
   }
 
-  seed +% max_seeds_tried
+  "{lines.join("\n")}\n\nChoose one by its name or its number, as in: play heart"
 }

@@ -1,6 +1,6 @@
 // Reads a line that the player typed.
 import printf
-import ./book { Name, Page }
+import ./page { Name, Page }
 import ./chart { Chart, Stitch, Stitches, column_letter }
 import ./game { Move }
 
@@ -21,9 +21,9 @@ pub type Command =
 // The line isn't a command, or its file can't be loaded. The message tells the player why.
 pub data Mistake { message: Text }
 
-pub fn parse(line: Str, chart: Chart, book: [Page]) -> Command {
+pub fn parse(line: Str, chart: Chart, pages: [Page]) -> Command {
   claim terminates
-  claim if succeeds and result is :choose(place) { place < book.size }
+  claim if succeeds and result is :choose(place) { place < pages.size }
   claim if succeeds and result is :move(:pin(stitches) | :unpin(stitches) | :snag(stitches)) {
     every at in stitches { at < chart.holders.size }
   }
@@ -40,7 +40,7 @@ pub fn parse(line: Str, chart: Chart, book: [Page]) -> Command {
     "hint" => alone(:hint, verb, rest)
     "show" => alone(:show, verb, rest)
     "patterns" => alone(:list_patterns, verb, rest)
-    "play" => :choose(parse_pattern(rest.join(" "), book))
+    "play" => :choose(parse_pattern(rest.join(" "), pages))
     "next" => alone(:next_pattern, verb, rest)
     "reknit" => alone(:reknit, verb, rest)
     "load" => :load(parse_name(rest.join(" ")))
@@ -55,11 +55,11 @@ pub fn parse(line: Str, chart: Chart, book: [Page]) -> Command {
 pub type Opening = choose(place: Size) | load(Name)
 
 // Reads the command line's PATTERN, which is whatever may follow play or load.
-pub fn parse_opening(argument: Str, book: [Page]) -> Opening {
-  claim if succeeds and result is :choose(place) { place < book.size }
+pub fn parse_opening(argument: Str, pages: [Page]) -> Opening {
+  claim if succeeds and result is :choose(place) { place < pages.size }
 
   choice = words_of(argument).join(" ")
-  place = parse_pattern(choice, book) catch _ { return :load(parse_name(choice)) }
+  place = parse_pattern(choice, pages) catch _ { return :load(parse_name(choice)) }
   :choose(place)
 }
 
@@ -73,8 +73,8 @@ fn alone(command: Command, verb: Str, rest: [Text]) -> Command {
 }
 
 // Returns its place in the book. Patterns are numbered from 1.
-fn parse_pattern(choice: Str, book: [Page]) -> Size {
-  for place, page in book {
+fn parse_pattern(choice: Str, pages: [Page]) -> Size {
+  for place, page in pages {
     if choice == page.name() or choice.to_int() == place + 1 { return place }
   }
 

@@ -1,7 +1,7 @@
-import ./book { new_book }
+import ./book { Book }
 import ./samples { swatch }
 
-fn parsed(line: Str) -> Command { parse(line, swatch(), new_book()) }
+fn parsed(line: Str) -> Command { parse(line, swatch(), Book().pages) }
 
 fn complaint(line: Str) -> Text {
   _ = parsed(line) catch mistake { return mistake.message }

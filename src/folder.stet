@@ -1,7 +1,7 @@
 // The player's .lace files, in the current folder.
 import file_details
 import io
-import ./book { Name }
+import ./page { Name }
 import ./command { Mistake }
 import ./lace_file {
   Contents, Fault, decode, encode, fits_a_file, is_drawn_in, is_sound, max_bytes,

@@ -1,5 +1,5 @@
 // The conversation with the player: a line comes in, and lines go out.
-import ./book { Name, Page, can_be_saved, is_from, is_stuck_on, new_book }
+import ./book { Book, is_added }
 import ./chart { Chart, Marks }
 import ./command { Command, parse, parse_opening }
 import ./folder
@@ -7,31 +7,31 @@ import ./game { Game, Move, is_allowed, is_made }
 import ./guide { help }
 import ./hint { advice }
 import ./lace_file { Contents, fits_a_file, is_sound }
+import ./page { Name, Page, is_from, is_stuck_on }
 import ./patterns { Pattern }
 import ./picture {
   compact, game_looks, lace_looks, on_a_sweater, side_by_side, titled, with_threads,
 }
 import ./report
 
-// `place` and `made` are places in the book, counted from 0.
+// `place` is the present pattern's, in the book.
 pub type Session {
-  book: List<Page>,
+  book: Book,
   place: Size,
   seed: Int,
   game: Game,
-  made: List<Size> = [],
   pub readonly is_over: Bool = false,
 }
   // The game's target is the lace of the pattern that it's named for.
-  claim @place < @book.size and is_from(@game.puzzle, @book[@place])
-  claim fits_a_file(@game.puzzle) and every page in @book { can_be_saved(page) }
-  claim @made.all_distinct(place => place) and @made.all(place => place < @book.size)
+  claim @place < @book.pages.size and is_from(@game.puzzle, @book.pages[@place])
+  claim fits_a_file(@game.puzzle)
   // A pattern is only marked as made while its lace is matched exactly, and it then stays marked
   // until it's loaded again.
   claim every method {
-    @made == old @made
-      or (@game.is_won() and @made == old @made + [@place])
-      or (@page() is :loaded(_, _) and @made == (old @made).filter(place => place != @place))
+    @book.made == old @book.made
+      or (@game.is_won() and @book.made == old @book.made + [@place])
+      or (@page() is :loaded(_, _)
+        and @book.made == (old @book.made).filter(place => place != @place))
   }
 
 // The session has just started this pattern, with nothing placed and nothing to undo.
@@ -59,7 +59,8 @@ spec fn is_on_the_same_chart(before: Session, after: Session) -> Bool {
 
 // The book has the same pages, and none has lost its mark.
 spec fn is_book_kept(before: Session, after: Session) -> Bool {
-  after.book == before.book and every place in before.made { after.made.has(place) }
+  after.book.pages == before.book.pages
+    and every place in before.book.made { after.book.made.has(place) }
 }
 
 // Whether the game accepts a command.
@@ -77,14 +78,15 @@ spec fn is_obeyed(command: Command, before: Session, after: Session) -> Bool {
     :move(move) => is_on_the_same_chart(before, after)
       and is_made(move, before.game.marks, after.game.marks)
       and after.game.past == before.game.past + [before.game.marks]
-      and (after.made.has(after.place) or not after.game.is_won())
+      and (after.book.made.has(after.place) or not after.game.is_won())
     :undo => is_on_the_same_chart(before, after)
       and before.game.past == after.game.past + [after.game.marks]
     :hint | :show | :list_patterns | :help => after == before
     :choose(place) => is_fresh(after, place, before.seed)
-    :next_pattern if before.place + 1 < before.book.size =>
+    :next_pattern if before.place + 1 < before.book.pages.size =>
       is_fresh(after, before.place + 1, before.seed)
-    :next_pattern => is_reknitted(after, 0, before.seed, before.book[0].puzzle(before.seed).chart)
+    :next_pattern =>
+      is_reknitted(after, 0, before.seed, before.book.pages[0].puzzle(before.seed).chart)
     :reknit if before.page().has_own_chart() => after == before
     :reknit => is_reknitted(after, before.place, before.seed, before.game.puzzle.chart)
     :quit => after.is_over and after.game == before.game
@@ -92,25 +94,17 @@ spec fn is_obeyed(command: Command, before: Session, after: Session) -> Bool {
   }
 }
 
-// The session has just started this lace. It took the place of the one with its name, or else the
-// next one, and it isn't marked as made. The rest of the book is as it was.
-spec fn is_added(name: Name, contents: Contents, before: Session, after: Session) -> Bool {
-  place = before.book.find_where(page => page.name() == name) else before.book.size
-  after.place == place
-    and after.page() == :loaded(name, contents)
-    and is_fresh(after, place, before.seed)
-    and after.book.size == max(before.book.size, place + 1)
-    and every other, page in before.book { other == place or after.book[other] == page }
-    and every other: Size {
-      after.made.has(other) == (before.made.has(other) and other != place)
-    }
+// The session has just added this lace to its book, and started it.
+spec fn is_loaded(name: Name, contents: Contents, before: Session, after: Session) -> Bool {
+  is_added(name, contents, after.place, before.book, after.book)
+    and is_fresh(after, after.place, before.seed)
 }
 
 pub fn Session.new(pattern: Pattern, seed: Int) -> Session {
-  claim result.book == new_book() and result.page() == :built_in(pattern)
-  claim is_fresh(result, Int(pattern), seed) and result.made.is_empty()
+  claim result.book == Book() and result.page() == :built_in(pattern)
+  claim is_fresh(result, Int(pattern), seed)
 
-  Session { book: new_book(), place: Int(pattern), seed, game: Game(pattern.puzzle(seed)) }
+  Session { book: Book(), place: Int(pattern), seed, game: Game(pattern.puzzle(seed)) }
 }
 
 // Starts with the pattern that the command line names, or fails with a Mistake.
@@ -120,7 +114,7 @@ pub fn Session.open(argument: Str, seed: Int) -> Session {
   }
 
   var session = Session(:raindrop, seed)
-  _ = match parse_opening(argument, session.book) {
+  _ = match parse_opening(argument, session.book.pages) {
     :choose(place) => session.start(place, seed)
     :load(name) => session.add(name, folder.load(name))
   }
@@ -128,19 +122,19 @@ pub fn Session.open(argument: Str, seed: Int) -> Session {
   session
 }
 
-fn Session.page(self) -> read Page { @book[@place] }
+fn Session.page(self) -> read Page { @book.pages[@place] }
 
 fn Session.start(edit self, place: Size, seed: Int) -> Text {
-  require place < @book.size
+  require place < @book.pages.size
 
-  self = Session { book: @book, place, seed, game: Game(@book[place].puzzle(seed)), made: @made }
+  self = Session { book: @book, place, seed, game: Game(@book.pages[place].puzzle(seed)) }
   @board()
 }
 
 // After the last pattern, the book starts again on new charts.
 fn Session.start_next(edit self) -> Text {
-  if @place + 1 < @book.size { return @start(@place + 1, @seed) }
-  first = @book[0]
+  if @place + 1 < @book.pages.size { return @start(@place + 1, @seed) }
+  first = @book.pages[0]
   @start(0, first.next_seed(@seed, unlike: first.puzzle(@seed).chart))
 }
 
@@ -153,27 +147,12 @@ fn Session.reknit(edit self) -> Text {
 fn Session.add(edit self, name: Name, contents: Contents) -> Text {
   proved require is_sound(contents)
   claim terminates
-  claim is_added(name, contents, old self, self)
+  claim is_loaded(name, contents, old self, self)
 
-  page = Page.loaded(name, contents)
-  place = @book.find_where(other => other.name() == name) else @book.size
   var book = copy @book
-  if place < book.size { book[place] = page } else { book.push(page) }
-  made = @made.filter(other => other != place)
-  self = Session { book, place, seed: @seed, game: Game(page.puzzle(@seed)), made }
+  place = book.add(name, contents)
+  self = Session { book, place, seed: @seed, game: Game(book.pages[place].puzzle(@seed)) }
   @board()
-}
-
-fn Session.pattern_list(self) -> Text {
-  var lines: List<Text> = ["   Pattern    Pins  Snags"]
-  for place, page in @book {
-    (pins, snags) = page.allowance(@seed)
-    label = "{"{place + 1}".pad_end(2)} {page.name()}"
-    line = "{label.pad_end(14)}{"{pins}".pad_start(4)}{"{snags}".pad_start(7)}"
-    lines.push(if @made.has(place) { "{line}  made" } else { line })
-  }
-
-  paragraphs([lines.join("\n"), "Choose one by its name or its number, as in: play heart"])
 }
 
 // The chart and the target, and what the player has left.
@@ -185,7 +164,7 @@ pub fn Session.board(self) -> Text {
   target = titled("Target", compact(chart, lace_looks(@game.puzzle.target)))
   source = if @page().has_own_chart() { "own chart" } else { "seed {@seed}" }
   paragraphs([
-    "Pattern {@place + 1} of {@book.size}: {@page().name()} ({source})",
+    "Pattern {@place + 1} of {@book.pages.size}: {@page().name()} ({source})",
     side_by_side(sweater, target).join("\n"),
     @status(),
   ])
@@ -205,7 +184,7 @@ fn Session.status(self) -> Text {
   }
 
   if @game.is_won() {
-    ending = if @made.size == @book.size { "You've made every pattern! " } else { "" }
+    ending = if @book.is_all_made() { "You've made every pattern! " } else { "" }
     return "That's the {@page().name()}, stitch for stitch!\n{ending}Type next, reknit or patterns."
   }
 
@@ -218,35 +197,35 @@ fn Session.status(self) -> Text {
 // Returns the reply, which is one or more lines with no line break at the end.
 pub fn Session.respond(edit self, line: Str) -> Text {
   spec chart = (old @game).puzzle.chart
-  spec book = old @book
+  spec pages = (old @book).pages
   claim never panics
 
   // A mistyped line or a refusal changes nothing, and any other line does just what it says.
-  claim if parse(line, chart, book) fails _ { self == old self }
-  claim if parse(line, chart, book) returns command and command is not :load(_) | :save(_) {
+  claim if parse(line, chart, pages) fails _ { self == old self }
+  claim if parse(line, chart, pages) returns command and command is not :load(_) | :save(_) {
     if accepts(old @game, command) { is_obeyed(command, old self, self) } else { self == old self }
   }
 
   // A load starts the lace that's in its file, and if it's refused it changes nothing.
-  claim if parse(line, chart, book) returns command and command is :load(name) {
+  claim if parse(line, chart, pages) returns command and command is :load(name) {
     folder.load(name) called
-      and every folder.load(_) returned contents { is_added(name, contents, old self, self) }
+      and every folder.load(_) returned contents { is_loaded(name, contents, old self, self) }
       and (folder.load returned _ or self == old self)
   }
 
   // A save is of the present puzzle, and changes nothing.
-  claim if parse(line, chart, book) returns command and command is :save(name) {
+  claim if parse(line, chart, pages) returns command and command is :save(name) {
     self == old self and folder.save(name, @game.puzzle) returned result
   }
 
   // The reply to a move, an undo or a look at the chart ends by saying how the game now stands.
-  claim if parse(line, chart, book) returns command {
+  claim if parse(line, chart, pages) returns command {
     if command is :move(_) | :undo | :show and accepts(old @game, command) {
       result.ends_with(@status())
     }
   }
 
-  command = parse(line, @game.puzzle.chart, @book) catch mistake { return mistake.message }
+  command = parse(line, @game.puzzle.chart, @book.pages) catch mistake { return mistake.message }
   match command {
     :load(name) => @add(name, folder.load(name)) catch mistake { mistake.message }
     :save(name) => folder.save(name, @game.puzzle)
@@ -257,7 +236,7 @@ pub fn Session.respond(edit self, line: Str) -> Text {
 // A command that's about a file is left to `respond`, so that nothing here can wait.
 fn Session.obey(edit self, command: Command) -> Text {
   proved require command is not :load(_) | :save(_)
-  proved require if command is :choose(place) { place < @book.size }
+  proved require if command is :choose(place) { place < @book.pages.size }
   claim terminates
   claim succeeds == accepts(old @game, command)
   claim if succeeds { is_obeyed(command, old self, self) } else { self == old self }
@@ -271,7 +250,7 @@ fn Session.obey(edit self, command: Command) -> Text {
     }
     :hint => advice(@game)
     :show => @board()
-    :list_patterns => @pattern_list()
+    :list_patterns => @book.listing(@seed)
     :choose(place) => @start(place, @seed)
     :next_pattern => @start_next()
     :reknit => @reknit()
@@ -301,7 +280,7 @@ fn Session.play(edit self, move: Move) -> Text {
 
   before = @game.open()
   @game.play(move)
-  if @game.is_won() { @made.push_unique(@place) }
+  if @game.is_won() { @book.mark_as_made(@place) }
   run = report.run(@game, before)
   if run.is_empty() { return @board() }
 

@@ -203,7 +203,7 @@ test "typing what the hints say wins a pattern from any position" (
 
   expect session.respond("hint") == "The lace is finished."
   expect session.respond("show").contains("That's the {pattern.name}")
-    and session.made == [Int(pattern)]
+    and session.book.made == [Int(pattern)]
 }
 
 // Whether the game comes to meet `is_wanted` if the player keeps typing undo.
@@ -319,7 +319,7 @@ test "loading a name again reads it afresh, keeps its number and clears its mark
   Fs.files["kite.lace"] = file_of(ring_lines).into_bytes()
   expect session.title_after("play kite") == "Pattern 10 of 11: kite (own chart)"
   expect session.title_after("load kite") == "Pattern 10 of 11: kite (seed 1)"
-  expect session.made == [0, 10]
+  expect session.book.made == [0, 10]
 }
 
 test "the list has the counts of the chart that play would start" (seed: Int) {
