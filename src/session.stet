@@ -8,7 +8,6 @@ import ./guide { help }
 import ./hint { advice }
 import ./lace_file { Contents, fits_a_file, is_sound }
 import ./page { Name, Page, is_from, is_stuck_on }
-import ./patterns { Pattern }
 import ./picture {
   compact, game_looks, lace_looks, on_a_sweater, side_by_side, titled, with_threads,
 }
@@ -100,26 +99,37 @@ spec fn is_loaded(name: Name, contents: Contents, before: Session, after: Sessio
     and is_fresh(after, after.place, before.seed)
 }
 
-pub fn Session.new(pattern: Pattern, seed: Int) -> Session {
-  claim result.book == Book() and result.page() == :built_in(pattern)
-  claim is_fresh(result, Int(pattern), seed)
+fn Session.new(take book: Book, place: Size, seed: Int) -> Session {
+  require place < book.pages.size
+  claim result.book == old book and is_fresh(result, place, seed)
 
-  Session { book: Book(), place: Int(pattern), seed, game: Game(pattern.puzzle(seed)) }
+  game = Game(book.pages[place].puzzle(seed))
+  Session { book, place, seed, game }
 }
 
 // Starts with the pattern that the command line names, or fails with a Mistake.
 pub fn Session.open(argument: Str, seed: Int) -> Session {
   claim if succeeds {
+    is_fresh(result, result.place, seed) and result.book.made.is_empty()
+  }
+
+  claim if succeeds {
+    every parse_opening(_, _) returned opening {
+      if opening is :choose(place) { result.book == Book() and result.place == place }
+    }
+  }
+
+  claim if succeeds {
     every folder.load(name) returned contents { result.page() == :loaded(name, contents) }
   }
 
-  var session = Session(:raindrop, seed)
-  _ = match parse_opening(argument, session.book.pages) {
-    :choose(place) => session.start(place, seed)
-    :load(name) => session.add(name, folder.load(name))
+  var book = Book()
+  place = match parse_opening(argument, book.pages) {
+    :choose(chosen) => chosen
+    :load(name) => book.add(name, folder.load(name))
   }
 
-  session
+  Session(book, place, seed)
 }
 
 fn Session.page(self) -> read Page { @book.pages[@place] }
@@ -127,7 +137,7 @@ fn Session.page(self) -> read Page { @book.pages[@place] }
 fn Session.start(edit self, place: Size, seed: Int) -> Text {
   require place < @book.pages.size
 
-  self = Session { book: @book, place, seed, game: Game(@book.pages[place].puzzle(seed)) }
+  self = Session(@book, place, seed)
   @board()
 }
 
@@ -151,7 +161,7 @@ fn Session.add(edit self, name: Name, contents: Contents) -> Text {
 
   var book = copy @book
   place = book.add(name, contents)
-  self = Session { book, place, seed: @seed, game: Game(book.pages[place].puzzle(@seed)) }
+  self = Session(book, place, @seed)
   @board()
 }
 

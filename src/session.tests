@@ -1,6 +1,7 @@
 import system { FakeDisk }
 import ./chart { Stitch }
 import ./guide { welcome }
+import ./patterns { Pattern }
 import ./samples { file_of, kite_lines, ring_lines }
 
 fn disk_with_laces() -> FakeDisk {
@@ -12,8 +13,19 @@ fn disk_with_laces() -> FakeDisk {
 
 with Fs, Disk, FileInfo, FileControl = disk_with_laces()
 
+fn session_on(pattern: Pattern, seed: Int) -> Session { Session(Book(), Int(pattern), seed) }
+
 // With this seed, the raindrop is made by a pin at e5 and a snag at c1.
-fn raindrop() -> Session { Session(:raindrop, 1) }
+fn raindrop() -> Session { session_on(:raindrop, 1) }
+
+// Returns the reply to the last move.
+fn type_the_solution(edit session: Session) -> Text {
+  puzzle = session.game.puzzle
+  expect not session.respond("pin {puzzle.chart.names(puzzle.solution.pins)}").contains("That's")
+  session.respond("snag {puzzle.chart.names(puzzle.solution.snags)}")
+}
+
+fn Session.title_after(edit self, line: Str) -> Text { @respond(line).lines()[0] }
 
 test "a snag prints the run, then the comparison, and offers an undo" {
   var session = raindrop()
@@ -84,15 +96,8 @@ test "a win shows the finished sweater" {
   )
 }
 
-// Returns the reply to the last move.
-fn type_the_solution(edit session: Session) -> Text {
-  puzzle = session.game.puzzle
-  expect not session.respond("pin {puzzle.chart.names(puzzle.solution.pins)}").contains("That's")
-  session.respond("snag {puzzle.chart.names(puzzle.solution.snags)}")
-}
-
 test "every pattern is won by typing its solution" {
-  var session = Session(each(Pattern.all), each(0..3))
+  var session = session_on(each(Pattern.all), each(0..3))
   expect type_the_solution(edit session).contains("That's")
 }
 
@@ -105,26 +110,26 @@ test "next goes through the book, and then starts it again on new charts" {
     _ = session.respond("next")
   }
 
-  expect session.board() == Session(:raindrop, 2).board()
+  expect session.board() == session_on(:raindrop, 2).board()
 }
 
 test "the list marks the patterns that have been made" {
   var session = raindrop()
   _ = type_the_solution(edit session)
-  expect session.respond("play owl") == Session(:owl, 1).board()
+  expect session.respond("play owl") == session_on(:owl, 1).board()
   expect session.respond("undo") == "There's nothing to undo."
   expect session.respond("patterns").lines()[..3]
     == ["   Pattern    Pins  Snags", "1  raindrop      1      1  made", "2  wishbone      2      1"]
 }
 
 test "reknit moves on to the next seed" {
-  var session = raindrop(), last = Session(:raindrop, Int.max_value())
-  expect session.respond("reknit") == Session(:raindrop, 2).board()
-  expect last.respond("reknit") == Session(:raindrop, Int.min_value()).board()
+  var session = raindrop(), last = session_on(:raindrop, Int.max_value())
+  expect session.respond("reknit") == session_on(:raindrop, 2).board()
+  expect last.respond("reknit") == session_on(:raindrop, Int.min_value()).board()
 }
 
 test "the title names the pattern and the seed that knit this chart again" {
-  var session = Session(:owl, -7)
+  var session = session_on(:owl, -7)
   expect session.board().lines()[0] == "Pattern 8 of 9: owl (seed -7)"
   expect session.respond("reknit").lines()[0] == "Pattern 8 of 9: owl (seed -6)"
   expect session.respond("next").lines()[0] == "Pattern 9 of 9: snowflake (seed -6)"
@@ -135,10 +140,10 @@ test "a new chart isn't the old one, even where the next seed knits that again" 
   expect Pattern.raindrop.puzzle(446).chart == chart
 
   (pattern, line) = each((Pattern.raindrop, "reknit"), (Pattern.snowflake, "next"))
-  var session = Session(pattern, 445)
+  var session = session_on(pattern, 445)
   reply = session.respond(line)
   expect session.game.puzzle.chart != chart
-  expect reply == Session(:raindrop, 447).board()
+  expect reply == session_on(:raindrop, 447).board()
 }
 
 test "each hint ends with a command to type" {
@@ -186,7 +191,7 @@ test "typing what the hints say wins a pattern from any position" (
   seed: Int,
   steps: Steps,
 ) {
-  var session = Session(pattern, seed)
+  var session = session_on(pattern, seed)
   for step in steps { _ = session.respond(session.line_for(step)) }
 
   // Each step may have to be taken back, and then each mark made.
@@ -224,7 +229,7 @@ test "a reply that says to unpin or undo is right about what that gives back" (
   pattern: Pattern,
   steps: WideSteps,
 ) {
-  var session = Session(pattern, 1)
+  var session = session_on(pattern, 1)
   for (step, extra) in steps {
     chart = session.game.puzzle.chart
     names = chart.names(List.filled_by(min(extra, chart.width), at => Stitch(at)))
@@ -268,8 +273,6 @@ test "the welcome, the help and the list of patterns fit in 80 columns" {
     expect text.lines().all(line => line.size <= 80)
   }
 }
-
-fn Session.title_after(edit self, line: Str) -> Text { @respond(line).lines()[0] }
 
 test "a loaded lace joins the book, and counts like any other" {
   var session = raindrop()
@@ -323,7 +326,7 @@ test "loading a name again reads it afresh, keeps its number and clears its mark
 }
 
 test "the list has the counts of the chart that play would start" (seed: Int) {
-  var session = Session(:raindrop, seed)
+  var session = session_on(:raindrop, seed)
   for line in ["load ring", "play 1", "reknit"] { _ = session.respond(line) }
   listed = session.respond("patterns").lines()[10].words().list()[2..].join(" ")
   _ = session.respond("play ring")
