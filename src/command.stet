@@ -1,8 +1,9 @@
 // Reads a line that the player typed.
 import printf
-import ./page { Name, Page }
 import ./chart { Chart, Stitch, Stitches, column_letter }
 import ./game { Move }
+import ./mistake { Mistake }
+import ./page { Name, Page }
 
 pub type Command =
   | move(Move)
@@ -17,9 +18,6 @@ pub type Command =
   | save(Name)
   | help
   | quit
-
-// The line isn't a command, or its file can't be loaded. The message tells the player why.
-pub data Mistake { message: Text }
 
 pub fn parse(line: Str, chart: Chart, pages: [Page]) -> Command {
   claim terminates

@@ -1,11 +1,11 @@
 // The player's .lace files, in the current folder.
 import file_details
 import io
-import ./page { Name }
-import ./command { Mistake }
 import ./lace_file {
   Contents, Fault, decode, encode, fits_a_file, is_drawn_in, is_sound, max_bytes,
 }
+import ./mistake { Mistake }
+import ./page { Name }
 import ./puzzle { Puzzle }
 
 fn path_of(name: Name) -> Path { "./{name}.lace" }
@@ -52,37 +52,46 @@ pub fn save(name: Name, puzzle: Puzzle) -> Text {
   "Saved {name}.lace."
 }
 
+// How a try at a hard link ends, unless it fails.
+type LinkOutcome = linked | disk_has_no_links
+
 // This isn't io.save_new, which on some disks looks and then renames, and so can replace a file.
 fn write_new(path: Path, bytes: [u8]) {
   claim if succeeds {
-    write_by_link(path, bytes) returned true
+    write_by_link(path, bytes) returned :linked
       or (io.create_new(path) returned _ and fill(bytes: bytes) returned _)
   }
 
   // Where a hard link can be made, only the draft is ever written to.
-  claim write_by_link returned false or io.create_new.calls.size <= 1
+  claim write_by_link returned :disk_has_no_links or io.create_new.calls.size <= 1
 
   // A name that's taken is the reason to give, even in a folder that can't be written.
   if io.exists(path) { fail io.error(path, :exists) }
 
-  // A file that's cut short here has to stay, since by then the name may be another program's.
-  if not write_by_link(path, bytes) { fill(io.create_new(path, none), bytes) }
+  match write_by_link(path, bytes) {
+    :linked => {}
+    // A file that's cut short here has to stay, since by then the name may be another program's.
+    :disk_has_no_links => fill(io.create_new(path, none), bytes)
+  }
 
   // The whole file is in place by now, so it counts as saved even if this fails.
   io.sync_parent(path) catch _ {}
 }
 
-// Writes a hidden draft, and gives it its name once it's whole. Returns false if the disk has no
-// hard links.
-fn write_by_link(path: Path, bytes: [u8]) -> Bool {
+// It ends in .lace because the limits in package.stet let the program write no other kind of file.
+// It can never be loaded, since `load` only reads the file of a Name, which is nothing but letters.
+fn new_draft_path() -> Path { "./.saving-{Random.below(Int.max_value())}.lace" }
+
+// Writes a hidden draft, and gives it its name once it's whole.
+fn write_by_link(path: Path, bytes: [u8]) -> LinkOutcome {
   claim if succeeds { link(path: path) returned result }
   claim before link(linked, _) {
     io.create_new(linked) returned _ and fill(bytes: bytes) returned _
   }
 
-  draft: Path = "./.saving-{Random.below(Int.max_value())}.lace"
+  draft = new_draft_path()
   file = io.create_new(draft, none)
-  is_linked = {
+  outcome = {
     fill(file, bytes)
     link(draft, path)
   } catch e {
@@ -92,10 +101,10 @@ fn write_by_link(path: Path, bytes: [u8]) -> Bool {
 
   // If a disk can neither link nor remove, it's failing, and may well have hard links.
   io.remove(draft, durable: false) catch e {
-    if not is_linked { fail e }
+    if outcome == :disk_has_no_links { fail e }
   }
 
-  is_linked
+  outcome
 }
 
 fn fill(take file: io.File, bytes: [u8]) {
@@ -105,10 +114,10 @@ fn fill(take file: io.File, bytes: [u8]) {
   file.sync()
 }
 
-// Returns false if the disk has no hard links. Disks say that in several ways, and one of those is
-// also how a passing fault looks, so it has to be said twice.
-fn link(draft: Path, path: Path) -> Bool {
-  claim if succeeds and result {
+// Disks say in several ways that they have no hard links. One of those is also how a passing fault
+// looks, so it has to be said twice.
+fn link(draft: Path, path: Path) -> LinkOutcome {
+  claim if succeeds and result == :linked {
     file_details.make_hard_link(draft, path) returned _
       or io.is_same_file(draft, path) returned true
   }
@@ -116,13 +125,13 @@ fn link(draft: Path, path: Path) -> Bool {
   for _ in 0..2 {
     file_details.make_hard_link(draft, path) catch e {
       // A failing disk may have made the link all the same.
-      if e.reason is :other and io.is_same_file(draft, path) { return true }
+      if e.reason is :other and io.is_same_file(draft, path) { return :linked }
       if e.reason is :unsupported | :denied | :cross_device | :invalid | :other { continue }
       fail e
     }
 
-    return true
+    return :linked
   }
 
-  false
+  :disk_has_no_links
 }

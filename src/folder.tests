@@ -69,3 +69,12 @@ test "a save is cut short by a kill only on a disk without hard links" {
     with Fs, Disk, FileInfo, FileControl = Fs.at_snapshot() { check_what_is_left(has_links) }
   }
 }
+
+test "a draft that a kill leaves behind has no name that could be loaded" {
+  Fs.snapshot_at = 2
+  _ = save("drop", raindrop)
+  with Fs, Disk, FileInfo, FileControl = Fs.at_snapshot() {
+    [draft] = io.list_names(".") else panic("no draft was left")
+    expect draft.strip_suffix(".lace") is some(name) and Name.of(name) is none
+  }
+}
