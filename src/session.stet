@@ -159,9 +159,8 @@ fn Session.add(edit self, name: Name, contents: Contents) -> Text {
   claim terminates
   claim is_loaded(name, contents, old self, self)
 
-  var book = copy @book
-  place = book.add(name, contents)
-  self = Session(book, place, @seed)
+  place = @book.add(name, contents)
+  self = Session(@book, place, @seed)
   @board()
 }
 
