@@ -6,7 +6,8 @@
 // that merge and cross: one with a pin if there is any, and then with the fewest snags.
 import random
 import ./chart { Chart, Stitch, Threads, Width, can_be_drawn, is_fully_threaded }
-import ./knit { Join, Lace, Slant, cost_of_a_bend, splits_merges_and_crosses }
+import ./knitting { Join, Slant, cost_of_a_bend, splits_merges_and_crosses }
+import ./lace { Lace }
 import ./puzzle { Puzzle }
 
 // The same seed gives the same chart.

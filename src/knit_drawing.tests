@@ -1,4 +1,6 @@
 import ./game { every_puzzle_can_be_won }
+import ./knitting { splits_merges_and_crosses }
+import ./lace { Lace }
 import ./patterns { Pattern }
 import ./samples { Sketch }
 

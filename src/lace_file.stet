@@ -3,7 +3,7 @@
 part lace_file_writer
 
 import ./chart { Chart, Threads, Width, can_be_drawn, is_fully_threaded, is_held_by }
-import ./knit { Lace }
+import ./lace { Lace }
 import ./puzzle { PinCount, Puzzle, the_allowance_is_the_fewest, the_solution_makes_the_target }
 
 pub type Contents = drawing(Lace, PinCount?) | own_chart(Puzzle)

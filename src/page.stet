@@ -1,7 +1,8 @@
 // A page of the book: one of the nine patterns that it comes with, or a lace that a player loaded.
 import ./chart { Chart }
-import ./knit { Lace, suits }
+import ./knit_design { suits }
 import ./knit_drawing { knit_drawing }
+import ./lace { Lace }
 import ./lace_file { Contents, fits_a_file, is_sound }
 import ./patterns { Pattern }
 import ./puzzle { PinCount, Puzzle }

@@ -1,6 +1,4 @@
 import ./game { every_puzzle_can_be_won }
-import ./knit { Lace }
-import ./puzzle { PinCount }
 import ./samples { Sketch }
 
 test "the next seed is the first that gives another chart" (seed: Int) {

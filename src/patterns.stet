@@ -1,6 +1,7 @@
 // The nine patterns that the book comes with, from the easiest to the hardest.
 import ./chart { is_fully_threaded }
-import ./knit { Design, Lace, knit, max_attempts, suits }
+import ./knit_design { Design, knit_design, max_attempts, suits }
+import ./lace { Lace }
 import ./lace_file { fits_a_file }
 import ./puzzle { Puzzle }
 
@@ -26,7 +27,7 @@ type Spare { puzzle: Puzzle }
 const spares: List<Spare> = designs.map(design => knit_spare(design))
 
 fn knit_spare(design: Design) -> Spare {
-  Spare { puzzle: knit(design, 0) else panic("a pattern can't be knitted") }
+  Spare { puzzle: knit_design(design, 0) else panic("a pattern can't be knitted") }
 }
 
 pub fn Pattern.design(self) -> read Design { designs[Int(self)] }
@@ -39,7 +40,7 @@ pub fn Pattern.puzzle(self, seed: Int, attempts: Size = max_attempts) -> Puzzle 
   claim suits(result, @design()) and fits_a_file(result)
   claim result.pins_allowed() == @pins and result.snags_allowed() == @snags
 
-  knit(@design(), seed, attempts) else spares[Int(self)].puzzle
+  knit_design(@design(), seed, attempts) else spares[Int(self)].puzzle
 }
 
 fn Pattern.read_design(self) -> Design {

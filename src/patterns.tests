@@ -31,11 +31,11 @@ test "every pattern can be knitted and won" {
 }
 
 test "the knitter finds a chart of its own for any seed" (seed: Int) {
-  expect knit(each(Pattern.all).design(), seed) is not none
+  expect knit_design(each(Pattern.all).design(), seed) is not none
 }
 
 test "if the knitter gives up, the pattern is played on its spare chart" {
   pattern = each(Pattern.all)
-  expect knit(pattern.design(), 7, attempts: 0) is none
+  expect knit_design(pattern.design(), 7, attempts: 0) is none
   expect pattern.puzzle(7, attempts: 0) == pattern.puzzle(0)
 }

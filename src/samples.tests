@@ -1,7 +1,7 @@
 // The small charts, games and files that the tests share.
 import ./chart { Chart, Stitch }
 import ./game { Game, Move }
-import ./knit { Lace }
+import ./lace { Lace }
 import ./puzzle { Puzzle }
 
 //      a   b   c       The stitches' numbers

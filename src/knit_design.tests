@@ -9,19 +9,19 @@ fn ring(pins: Size, snags: Size) -> Design {
 test "a chart takes just the pins and snags that were asked for" {
   pins = each(0..4)
   snags = each(1..4)
-  puzzle = knit(ring(pins, snags), 1) else panic("no chart")
+  puzzle = knit_design(ring(pins, snags), 1) else panic("no chart")
   expect puzzle.pins_allowed() == pins and puzzle.snags_allowed() == snags
 }
 
 test "a seed always gives the same chart, and the next seed another" {
-  expect knit(ring(1, 1), 7) == knit(ring(1, 1), 7)
-  expect knit(ring(1, 1), 7) != knit(ring(1, 1), 8)
+  expect knit_design(ring(1, 1), 7) == knit_design(ring(1, 1), 7)
+  expect knit_design(ring(1, 1), 7) != knit_design(ring(1, 1), 8)
 }
 
-test "a lace can't be made with no snag" { expect knit(ring(1, 0), 1) is none }
+test "a lace can't be made with no snag" { expect knit_design(ring(1, 0), 1) is none }
 
 test "the columns split, merge and cross, and no thread ends or strays" (seed: Int) {
-  chart = (knit(ring(2, 1), seed) else panic("no chart")).chart
+  chart = (knit_design(ring(2, 1), seed) else panic("no chart")).chart
   var held = List.filled(25, 0), crossings = 0
   for at, holders in chart.holders {
     expect holders.is_empty() == (at < 5)
@@ -36,16 +36,4 @@ test "the columns split, merge and cross, and no thread ends or strays" (seed: I
   expect held.any(count => count > 1)
   expect chart.holders.any(holders => holders.size > 1)
   expect crossings > 0
-}
-
-fn two_rows(width: Width, lower: [List<Stitch>]) -> Chart {
-  Chart { width, holders: List.filled(width, List<Stitch>()) + lower }
-}
-
-test "a chart has to have a split, a merge and a crossing" {
-  expect splits_merges_and_crosses(two_rows(4, [[1], [0], [2], [2, 3]]))
-  expect not splits_merges_and_crosses(two_rows(4, [[1], [0], [], [2, 3]]))
-  expect not splits_merges_and_crosses(two_rows(4, [[1], [0], [2], [2]]))
-  expect not splits_merges_and_crosses(two_rows(4, [[0], [0], [2], [2, 3]]))
-  expect not splits_merges_and_crosses(two_rows(4, [[1], [1], [2], [2, 3]]))
 }
