@@ -17,7 +17,7 @@ pub const max_rows = 99
 
 // Whether a thread can run from `holder` to `at`: down one row, and over at most one column. A
 // picture has no way to show any other.
-pub fn is_in_reach(width: Width, holder: Stitch, at: Stitch) -> Bool {
+fn is_in_reach(width: Width, holder: Stitch, at: Stitch) -> Bool {
   column = at % width
   above = at - width
   holder == above
@@ -83,7 +83,7 @@ pub fn Chart.threads_to(self, at: Stitch) -> Threads {
 }
 
 // A stitch below the top row has a thread, and lists its holders from left to right.
-pub spec fn is_threaded(holders: [Stitch], width: Width, at: Int) -> Bool {
+spec fn is_threaded(holders: [Stitch], width: Width, at: Int) -> Bool {
   (at < width or holders.size > 0) and every i in 1..holders.size { holders[i - 1] < holders[i] }
 }
 

@@ -3,7 +3,7 @@
 // It first picks the stitches that will need them. That settles, for every stitch, whether it must
 // hang from holes alone, and each row's threads can then be laid without looking at any other's.
 import random
-import ./chart { Chart, Stitch, Width, is_fully_threaded, is_in_reach, is_threaded, max_rows }
+import ./chart { Chart, Stitch, Threads, can_be_drawn, is_fully_threaded }
 import ./knitting { Join, Slant, cost_of_a_bend, splits_merges_and_crosses }
 import ./lace { Lace }
 import ./puzzle { Puzzle }
@@ -43,16 +43,6 @@ pub fn knit_design(design: Design, seed: Int, attempts: Size = max_attempts) -> 
   none
 }
 
-// The holders of the stitches from `first` on are all within a thread's reach, and each stitch
-// below the top row has some.
-spec fn are_in_reach(holders: [List<Stitch>], width: Width, first: Stitch) -> Bool {
-  first + holders.size <= max_rows * width and every index, above in holders {
-    is_threaded(above, width, first + index) and every holder in above {
-      holder < first + index and is_in_reach(width, holder, first + index)
-    }
-  }
-}
-
 fn propose_chart(design: Design, edit rng: random.Rng) -> Chart? {
   claim if result is some(chart) {
     chart.width == design.lace.width
@@ -65,17 +55,17 @@ fn propose_chart(design: Design, edit rng: random.Rng) -> Chart? {
   for at in try pick_places(lace, true, design.snags, edit rng) { is_let_go[at] = false }
   for at in try pick_places(lace, false, design.pins, edit rng) { is_let_go[at] = true }
 
-  var holders = List.filled(lace.width, List<Stitch>())
+  var threads = List.filled(lace.width, Threads {})
   for first in lace.width..lace.holes.size by lace.width {
-    invariant holders.size == first and first % lace.width == 0
+    invariant threads.size == first and first % lace.width == 0
+    invariant every at in lace.width..first {
+      can_be_drawn(threads[at], at % lace.width, lace.width)
+    }
 
-    // This is what a Chart asks of its threads.
-    invariant are_in_reach(holders, lace.width, 0)
-
-    holders.append(try lay_row(lace, is_let_go, first, edit rng))
+    threads.append(try lay_row(lace, is_let_go, first, edit rng))
   }
 
-  Chart { width: lace.width, holders }
+  Chart.from_threads(lace.width, threads)
 }
 
 // Picks `count` holes to snag, or whole stitches to pin. A stitch that's unlike all that could hold
@@ -111,34 +101,31 @@ fn holes_above(lace: Lace, at: Stitch) -> List<Bool> {
 }
 
 // The left part of a row, which ends with the threads `last`.
-data Draft { holders: List<List<Stitch>>, last: Slant, cost: Int }
+data Draft { threads: List<Threads>, last: Slant, cost: Int }
 
-// The draft has the stitches from `first` up to `end`, and no thread leans out at the left edge.
-spec fn ends_before(draft: Draft, width: Width, first: Stitch, end: Int) -> Bool {
-  draft.holders.size == end - first
-    and are_in_reach(draft.holders, width, first)
-    and (end > first or draft.last == :gap)
-    and -100 * (end - first) <= draft.cost <= 100 * (end - first)  // So it can't overflow.
+// These are the threads for the first `count` stitches of a row.
+spec fn start_a_row(threads: [Threads], count: Int, width: Int) -> Bool {
+  threads.size == count and every column, each in threads { can_be_drawn(each, column, width) }
 }
 
-// Returns the holders of the row that starts at `first`. It works from left to right, and keeps
+// The draft has the stitches before `column`, and no thread leans out at the left edge.
+spec fn ends_before(draft: Draft, width: Int, column: Int) -> Bool {
+  start_a_row(draft.threads, column, width)
+    and (column > 0 or draft.last == :gap)
+    and -100 * column <= draft.cost <= 100 * column  // So it can't overflow.
+}
+
+// Returns the threads of the row that starts at `first`. It works from left to right, and keeps
 // the cheapest draft that ends with each kind of slant.
-fn lay_row(
-  lace: Lace,
-  is_let_go: [Bool],
-  first: Stitch,
-  edit rng: random.Rng,
-) -> List<List<Stitch>>? {
+fn lay_row(lace: Lace, is_let_go: [Bool], first: Stitch, edit rng: random.Rng) -> List<Threads>? {
   require is_let_go.size == lace.holes.size,
     first % lace.width == 0,
     lace.width <= first <= lace.holes.size - lace.width
-  claim if result is some(row) {
-    row.size == lace.width and are_in_reach(row, lace.width, first)
-  }
+  claim if result is some(row) { start_a_row(row, lace.width, lace.width) }
 
-  var drafts: List<Draft> = [Draft { holders: [], last: :gap, cost: 0 }]
+  var drafts: List<Draft> = [Draft { threads: [], last: :gap, cost: 0 }]
   for at in first..first + lace.width {
-    invariant every draft in drafts { ends_before(draft, lace.width, first, at) }
+    invariant every draft in drafts { ends_before(draft, lace.width, at - first) }
 
     var longer = List<Draft>()
     for slant in Slant.all {
@@ -146,8 +133,7 @@ fn lay_row(
       cost = slant.random_cost(edit rng)
       choices = drafts.flat_map(draft => draft.extensions(lace, at, is_let_go[at], slant))
       prove every draft in choices {
-        draft.holders.size == at + 1 - first
-          and are_in_reach(draft.holders, lace.width, first)
+        start_a_row(draft.threads, at + 1 - first, lace.width)
           and -100 * (at - first) <= draft.cost <= 100 * (at - first) + cost_of_a_bend
       }
 
@@ -160,32 +146,26 @@ fn lay_row(
   }
 
   // At the edge there's only a gap, so at most one draft is left.
-  (try drafts.first()).holders
+  (try drafts.first()).threads
 }
 
 // Every way to add the stitch `at`, with `slant` on its right.
 fn Draft.extensions(self, lace: Lace, at: Stitch, is_let_go: Bool, slant: Slant) -> List<Draft> {
   spec column = at % lace.width
-  proved require lace.width <= at < lace.holes.size
-    and ends_before(self, lace.width, at - column, at)
+  proved require lace.width <= at < lace.holes.size and ends_before(self, lace.width, column)
   proved require slant == :gap or column + 1 < lace.width
   claim every draft in result {
-    draft.holders.size == column + 1
-      and are_in_reach(draft.holders, lace.width, at - column)
+    start_a_row(draft.threads, column + 1, lace.width)
       and @cost <= draft.cost <= @cost + cost_of_a_bend
   }
 
   var drafts = List<Draft>()
   for is_upright in [true, false] {
-    join = Join { before: @last, is_upright, after: slant }
-    holders = join.holders(at - lace.width)
-    if not join.is_tidy() or holders.is_empty() { continue }
-    if holders.all(holder => lace.holes[holder]) != is_let_go { continue }
+    threads = Join { before: @last, is_upright, after: slant }.threads() else continue
+    if threads.holders(lace.width, at).all(holder => lace.holes[holder]) != is_let_go { continue }
 
-    var row = copy @holders
-    row.push(holders)
     cost = if is_upright { @cost } else { @cost + cost_of_a_bend }
-    drafts.push(Draft { holders: row, last: slant, cost })
+    drafts.push(Draft { threads: @threads + [threads], last: slant, cost })
   }
 
   drafts

@@ -1,3 +1,5 @@
+import ./chart { Width }
+
 fn lace_of(width: Width, drawing: Str) -> Lace {
   Lace { width, holes: drawing.bytes.filter(b => b != ' ').map(b => b == 'O') }
 }

@@ -99,12 +99,8 @@ fn best_steps(plans: [Plan], lace: Lace, at: Stitch, slant: Slant, slant_cost: I
   var steps = List<Step>()
   for plan_index, plan in plans {
     for is_upright in [true, false] {
-      last = plan.progress.last
-      threads = Threads { left: last.leans_right, upright: is_upright, right: slant.leans_left }
-      if threads == Threads {} or not Join { before: last, is_upright, after: slant }.is_tidy() {
-        continue
-      }
-
+      join = Join { before: plan.progress.last, is_upright, after: slant }
+      threads = join.threads() else continue
       progress = plan.progress.after(lace, at, threads, slant, slant_cost)
       step = Step { plan_index, threads, progress }
       match steps.find_where(rival => rival.progress.features == progress.features) {

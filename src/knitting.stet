@@ -1,6 +1,6 @@
 // What the two knitters share: what a chart has to have, and the threads that they choose among.
 import random
-import ./chart { Chart, Stitch }
+import ./chart { Chart, Threads }
 
 pub fn splits_merges_and_crosses(chart: Chart) -> Bool {
   has_a_split(chart) and has_a_merge(chart) and has_a_crossing(chart)
@@ -43,16 +43,15 @@ pub fn Slant.random_cost(self, edit rng: random.Rng) -> Int {
 // The threads that meet one column.
 pub data Join { before: Slant, is_upright: Bool, after: Slant }
 
-// The stitch above holds something, and no crossing is crowded by an upright thread.
-pub fn Join.is_tidy(self) -> Bool {
-  if @is_upright { return @before != :crossing and @after != :crossing }
-  @before.leans_left or @after.leans_right
+// The threads that come down to the stitch below. Returns none if there aren't any, or if the join
+// isn't tidy.
+pub fn Join.threads(self) -> Threads? {
+  threads = Threads { left: @before.leans_right, upright: @is_upright, right: @after.leans_left }
+  if threads != Threads {} and @is_tidy() { threads } else { none }
 }
 
-pub fn Join.holders(self, above: Stitch) -> List<Stitch> {
-  var holders = List<Stitch>()
-  if @before.leans_right { holders.push(above - 1) }
-  if @is_upright { holders.push(above) }
-  if @after.leans_left { holders.push(above + 1) }
-  holders
+// The stitch above holds something, and no crossing is crowded by an upright thread.
+fn Join.is_tidy(self) -> Bool {
+  if @is_upright { return @before != :crossing and @after != :crossing }
+  @before.leans_left or @after.leans_right
 }
