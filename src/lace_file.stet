@@ -5,6 +5,7 @@ part lace_file_writer
 import ./chart { Chart, Threads, Width, can_be_drawn, is_fully_threaded, is_held_by }
 import ./lace { Lace }
 import ./puzzle { PinCount, Puzzle, the_allowance_is_the_fewest, the_solution_makes_the_target }
+import ./threads_line { has_only_threads, is_in_place, pitch, read_threads, threads_line }
 
 pub type Contents = drawing(Lace, PinCount?) | own_chart(Puzzle)
 
@@ -249,9 +250,6 @@ fn lace_of(rows: [List<u8>]) -> Lace {
   Lace { width, holes }
 }
 
-// A chart's columns are four places apart, with the slanting threads halfway between them.
-const pitch = 4
-
 // The line has `width` stitches, with three spaces between them.
 spec fn is_a_row(line: [u8], width: Int) -> Bool {
   line.size == 4 * width - 3 and every x, symbol in line {
@@ -307,12 +305,7 @@ fn stitches_in(line: [u8]) -> List<u8> {
   List.filled_by(line.size.ceil_div(pitch), column => line[pitch * column])
 }
 
-// The line has nothing but threads in their places.
-spec fn has_only_threads(line: [u8], width: Int) -> Bool {
-  line.size <= max(4 * width - 3, 0) and every x, symbol in line { is_in_place(symbol, x) }
-}
-
-// One of those threads also comes down to each stitch.
+// The line has nothing but threads, and one comes down to each stitch.
 spec fn are_threads(line: [u8], width: Int) -> Bool {
   has_only_threads(line, width)
     and every column in 0..width { read_threads(column, line) != Threads {} }
@@ -363,21 +356,4 @@ fn is_spaced(line: [u8]) -> Bool {
   }
 
   true
-}
-
-fn is_in_place(symbol: u8, x: Size) -> Bool {
-  match symbol {
-    '|' => x % pitch == 0
-    '/' | '\\' | 'X' => x % pitch == 2
-    else => symbol == ' '
-  }
-}
-
-fn read_threads(column: Size, line: [u8]) -> Threads {
-  x = pitch * column
-  Threads {
-    left: line.get(x - 2) is some('\\' | 'X'),
-    upright: line.get(x) is some('|'),
-    right: line.get(x + 2) is some('/' | 'X'),
-  }
 }

@@ -97,7 +97,7 @@ fn written_line(puzzle: Puzzle, index: Size) -> List<u8> {
 
   // A line of threads is about the row below it.
   (row, width) = ((index + 1) / 2, puzzle.chart.width)
-  if index % 2 == 1 { return threads_line(puzzle.chart, row) }
+  if index % 2 == 1 { return written_threads(puzzle.chart, row) }
   row_line(puzzle.target[row * width..(row + 1) * width])
 }
 
@@ -112,7 +112,7 @@ fn row_line(holes: [Bool]) -> List<u8> {
 }
 
 // The threads that hold a row.
-fn threads_line(chart: Chart, row: Size) -> List<u8> {
+fn written_threads(chart: Chart, row: Size) -> List<u8> {
   require 0 < row < chart.rows()
   proved require is_fully_threaded(chart)
   claim is_whole(result) and are_threads(result, chart.width)
@@ -120,12 +120,14 @@ fn threads_line(chart: Chart, row: Size) -> List<u8> {
     is_held_by(chart, row * chart.width + column, read_threads(column, result))
   }
 
-  threads = List.filled_by(chart.width, column => chart.threads_to(row * chart.width + column))
-  prove every column, each in threads { is_true_to(chart, row, column, each) } by {
+  line = threads_line(chart, row).into_bytes()
+  prove every column in 0..chart.width {
+    is_true_to(chart, row, column, read_threads(column, line))
+  } by {
     threads_are_true(chart, row, column)
   }
 
-  draw_threads(threads)
+  line
 }
 
 spec fn is_true_to(chart: Chart, row: Int, column: Int, threads: Threads) -> Bool {
@@ -136,29 +138,6 @@ spec fn is_true_to(chart: Chart, row: Int, column: Int, threads: Threads) -> Boo
 proof fn threads_are_true(chart: Chart, row: Size, column: Size) {
   require 0 < row < chart.rows(), column < chart.width, is_fully_threaded(chart)
   claim is_true_to(chart, row, column, chart.threads_to(row * chart.width + column))
-}
-
-fn draw_threads(threads: [Threads]) -> List<u8> {
-  require 1 <= threads.size <= 26
-  proved require every column, each in threads { can_be_drawn(each, column, threads.size) }
-  claim is_whole(result) and are_threads(result, threads.size)
-  claim every column, each in threads { read_threads(column, result) == each }
-
-  line = List.filled_by(pitch * (threads.size - 1) + 1, x => match x % pitch {
-    0 => if threads[x / pitch].upright { '|' } else { ' ' }
-    2 => slant_symbol(threads[x / pitch + 1].left, threads[x / pitch].right)
-    else => ' '
-  })
-
-  prove every column, each in threads { read_threads(column, line) == each }
-  trimmed(line)
-}
-
-table slant_symbol(leans_right: Bool, leans_left: Bool) -> u8 {
-  true  | true  => 'X'
-  true  | false => '\\'
-  false | true  => '/'
-  false | false => ' '
 }
 
 // A saved puzzle loads back with the same chart, target, pins and snags allowed.

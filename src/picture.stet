@@ -1,6 +1,7 @@
 // Draws charts and lace, as lists of lines.
 import ./chart { Chart, Stitch, column_letter }
 import ./game { Game }
+import ./threads_line { threads_line }
 
 // How a stitch is drawn.
 pub table Look | symbol: Str {
@@ -89,19 +90,6 @@ proof fn evenly_spaced(symbols: [[u8]], spacing: [u8]) {
   if symbols.size > 1 { evenly_spaced(symbols[..symbols.size - 1], spacing) }
 }
 
-// The threads between the stitch above `at` and the next one, and the two stitches below them.
-fn slant_symbol(chart: Chart, at: Stitch) -> Str {
-  require chart.width <= at < chart.holders.size - 1
-
-  above = Stitch(at - chart.width)
-  match (chart.holders[at + 1].has(above), chart.holders[at].has(above + 1)) {
-    (true, true) => "X"
-    (true, false) => `\`
-    (false, true) => "/"
-    (false, false) => " "
-  }
-}
-
 // What a player sees at a place in a line, which is blank past its end.
 spec fn seen_at(line: [u8], x: Int) -> u8 { line.get(x) else ' ' }
 
@@ -123,32 +111,12 @@ spec fn shows_the_threads(line: [u8], chart: Chart, row: Int) -> Bool {
   }
 }
 
-// The threads that hold a row.
-fn threads_line(chart: Chart, row: Int) -> Text {
+// The threads that hold a row, under the stitches of the row above.
+fn indented_threads(chart: Chart, row: Size) -> Text {
   require 0 < row < chart.rows()
   claim shows_the_threads(result, chart, row)
 
-  spec first = row * chart.width
-  var line = copy margin
-  for column in 0..chart.width {
-    invariant line.size == if column < chart.width { 4 + 4 * column } else { 1 + 4 * column }
-    invariant line[2] == ' '
-    invariant every done in 0..column {
-      (line[4 + 4 * done] == '|')
-        == chart.holders[first + done].has(Stitch(first + done - chart.width))
-    }
-
-    invariant every done in 0..min(column, chart.width - 1) {
-      line[6 + 4 * done] == slant_symbol(chart, first + done)[0]
-    }
-
-    at = row * chart.width + column
-    line.add(if chart.holders[at].has(Stitch(at - chart.width)) { "|" } else { " " })
-    if column + 1 < chart.width { line.add(" {slant_symbol(chart, at)} ") }
-  }
-
-  prove every column in 0..chart.width { (first + column) % chart.width == column }
-  line.trim_end()
+  margin + threads_line(chart, row)
 }
 
 // Draws the stitches with the threads that hold them.
@@ -163,7 +131,7 @@ pub fn with_threads(chart: Chart, looks: [Look]) -> List<Text> {
 
   var lines: List<Text> = [letters_line(chart, "   ")]
   for row in 0..chart.rows() {
-    if row > 0 { lines.push(threads_line(chart, row)) }
+    if row > 0 { lines.push(indented_threads(chart, row)) }
     lines.push(stitches_line(chart, looks, row, "   "))
   }
 
