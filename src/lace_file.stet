@@ -38,7 +38,7 @@ pub fn Fault.message(self, file_name: Str) -> Text {
 // The lace, and its chart if it has one, are exactly as the file draws them. Its number of pins is
 // the one on the last line, if there is one.
 pub spec fn is_drawn_in(contents: Contents, bytes: [u8]) -> Bool {
-  (lines, chosen_pins) = cut_pins(lines_of(unmarked(bytes)))
+  Layout { lines, chosen_pins } = layout_of(bytes)
   match contents {
     :drawing(lace, pins) =>
       not has_own_chart(lines) and shows_the_lace(lines, lace) and pins == chosen_pins
@@ -102,22 +102,26 @@ spec fn starts_with_pin(line: [u8]) -> Bool {
 }
 
 pub fn decode(bytes: [u8]) -> Contents {
+  spec drawn = layout_of(bytes).lines
   claim never panics
   claim terminates
   claim if succeeds { is_drawn_in(result, bytes) and is_sound(result) }
-  claim if fails fault { is_true_of(cut_pins(lines_of(unmarked(bytes))).0, fault) }
-  claim if bytes.size <= 10_000 and cut_pins(lines_of(unmarked(bytes))) is (drawn, _) {
-    if has_own_chart(drawn) and is_a_chart(drawn) { succeeds }
-  }
+  claim if fails fault { is_true_of(drawn, fault) }
+  claim if bytes.size <= 10_000 and has_own_chart(drawn) and is_a_chart(drawn) { succeeds }
 
   if bytes.size > max_bytes { fail Fault { problem: :too_large } }
-  (lines, pins) = cut_pins(lines_of(unmarked(bytes)))
-  if has_own_chart(lines) { return :own_chart(read_chart(lines).with_pins(pins)) }
-  :drawing(read_drawing(lines), pins)
+  Layout { lines, chosen_pins } = layout_of(bytes)
+  if has_own_chart(lines) { return :own_chart(read_chart(lines).with_pins(chosen_pins)) }
+  :drawing(read_drawing(lines), chosen_pins)
 }
 
-// Leaves out the UTF-8 byte order mark that some editors begin a file with.
-fn unmarked(bytes: [u8]) -> [u8] {
+// The lines that draw the lace, and the number on the line of pins after them.
+data Layout { lines: List<List<u8>>, chosen_pins: PinCount? }
+
+fn layout_of(bytes: [u8]) -> Layout { cut_pins(lines_of(without_byte_order_mark(bytes))) }
+
+// Some editors begin a UTF-8 file with one.
+fn without_byte_order_mark(bytes: [u8]) -> [u8] {
   claim result == if bytes is [0xef, 0xbb, 0xbf, ..] { bytes[3..] } else { bytes }
 
   bytes.strip_prefix("\u{feff}") else bytes
@@ -155,16 +159,17 @@ spec fn gives_pins(line: [u8], pins: Int) -> Bool {
 }
 
 // Takes off the last line if it gives a number of pins, and returns that too.
-fn cut_pins(take lines: List<List<u8>>) -> (List<List<u8>>, PinCount?) {
+fn cut_pins(take lines: List<List<u8>>) -> Layout {
   claim every pins: PinCount {
-    (result.1 == pins) == ((old lines).last() is some(last) and gives_pins(last, pins))
+    (result.chosen_pins == pins) == ((old lines).last() is some(last) and gives_pins(last, pins))
   }
 
-  claim result.0 == if result.1 is none { old lines } else { (old lines)[..(old lines).size - 1] }
+  claim result.lines
+    == if result.chosen_pins is none { old lines } else { (old lines)[..(old lines).size - 1] }
 
-  pins = if lines.last() is some(last) { read_pins(last) } else { none }
-  if pins is not none { _ = lines.pop() }
-  (lines, pins)
+  chosen_pins = if lines.last() is some(last) { read_pins(last) } else { none }
+  if chosen_pins is not none { _ = lines.pop() }
+  Layout { lines, chosen_pins }
 }
 
 fn read_pins(line: [u8]) -> PinCount? {
@@ -176,13 +181,14 @@ fn read_pins(line: [u8]) -> PinCount? {
 
 // A good line of pins has been cut off by now. So one that's left is misspelled or out of place,
 // and blank lines at the end stood between that line and the last row.
-fn fault_at(lines: [List<u8>], index: Size, problem: Problem) -> Fault {
+fn is_about_pins(lines: [List<u8>], index: Size) -> Bool {
   require index < lines.size
 
-  is_about_pins = lines[index].trim_start_chars(" ").starts_with_no_case_ascii("pin")
+  lines[index].trim_start_chars(" ").starts_with_no_case_ascii("pin")
     or lines[index..].all(line => line.is_empty())
-  Fault { problem: if is_about_pins { :bad_pins } else { problem }, line: index + 1 }
 }
+
+fn fault_at(index: Size, problem: Problem) -> Fault { Fault { problem, line: index + 1 } }
 
 fn has_own_chart(lines: [List<u8>]) -> Bool {
   lines.size > 1 and lines[1].any(symbol => symbol is '|' | '/' | '\\' | 'X')
@@ -199,7 +205,8 @@ fn read_drawing(lines: [List<u8>]) -> Lace {
   for row in 0..rows.size {
     invariant are_rows(rows, row)
 
-    if row_problem(rows, row) is some(problem) { fail fault_at(lines, row, problem) }
+    if is_about_pins(lines, row) { fail fault_at(row, :bad_pins) }
+    if row_problem(rows, row) is some(problem) { fail fault_at(row, problem) }
   }
 
   lace_of(rows)
@@ -282,7 +289,8 @@ fn read_chart(lines: [List<u8>]) -> Puzzle {
     invariant every done in 0..index { done % 2 == 0 or are_threads(lines[done], rows[0].size) }
     invariant index == 0 or index % 2 == 1 or index < lines.size
 
-    if line_problem(lines, rows, index) is some(problem) { fail fault_at(lines, index, problem) }
+    if is_about_pins(lines, index) { fail fault_at(index, :bad_pins) }
+    if line_problem(lines, rows, index) is some(problem) { fail fault_at(index, problem) }
   }
 
   lace = lace_of(rows)

@@ -147,8 +147,8 @@ pub fn loads_back(puzzle: Puzzle) -> Bool {
   claim succeeds and result
 
   bytes = encode(puzzle)
-  prove unmarked(bytes) == bytes
-  (lines, _) = cut_pins(lines_of(bytes))
+  prove without_byte_order_mark(bytes) == bytes
+  lines = layout_of(bytes).lines
   prove lines.size == 2 * puzzle.chart.rows() - 1
     and every index, line in lines { is_line_of(puzzle, index, line) }
   proof its_lines_are_a_chart(puzzle, lines)
