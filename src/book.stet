@@ -1,11 +1,11 @@
 // The book of patterns, and which of them the player has made.
-import ./lace_file { Contents, is_sound }
-import ./page { Name, Page, can_be_saved }
+import ./lace_file { Contents, contents_fit_a_file }
+import ./page { Name, Page, page_fits_a_file }
 import ./patterns { Pattern }
 
 // `made` has places in the book, which are counted from 0.
 pub type Book { pub readonly pages: List<Page>, pub readonly made: List<Size> = [] }
-  claim every page in @pages { can_be_saved(page) }
+  claim every page in @pages { page_fits_a_file(page) }
   claim @made.all_distinct(place => place) and @made.all(place => place < @pages.size)
 
 pub fn Book.new() -> Book {
@@ -17,7 +17,7 @@ pub fn Book.new() -> Book {
 
 // Adds a lace, or replaces the one that has its name, and returns its place.
 pub fn Book.add(edit self, name: Name, contents: Contents) -> Size {
-  proved require is_sound(contents)
+  proved require contents_fit_a_file(contents)
   claim terminates
   claim is_added(name, contents, result, old self, self)
   claim @made == (old @made).filter(other => other != result)

@@ -2,7 +2,7 @@
 import file_details
 import io
 import ./lace_file {
-  Contents, Fault, decode, encode, fits_a_file, is_drawn_in, is_sound, max_bytes,
+  Contents, Fault, contents_fit_a_file, decode, encode, is_drawn_in, max_bytes, puzzle_fits_a_file,
 }
 import ./mistake { Mistake }
 import ./page { Name }
@@ -12,7 +12,7 @@ fn path_of(name: Name) -> Path { "./{name}.lace" }
 
 pub fn load(name: Name) -> Contents {
   claim never uses files except [files.read]
-  claim if succeeds { is_sound(result) }
+  claim if succeeds { contents_fit_a_file(result) }
   claim if succeeds {
     any io.read(path, _) returned bytes { path == path_of(name) and is_drawn_in(result, bytes) }
   }
@@ -37,7 +37,7 @@ fn refusal(name: Name, fault: Fault) -> Mistake {
 
 // Returns what to tell the player.
 pub fn save(name: Name, puzzle: Puzzle) -> Text {
-  proved require fits_a_file(puzzle)
+  proved require puzzle_fits_a_file(puzzle)
   claim before write_new(path, bytes) { path == path_of(name) and bytes == encode(puzzle) }
   claim (result == "Saved {name}.lace.") == write_new returned _
 

@@ -9,21 +9,26 @@ import ./threads_line { has_only_threads, is_in_place, pitch, read_threads, thre
 
 pub type Contents = drawing(Lace, PinCount?) | own_chart(Puzzle)
 
+// The specs spell these numbers out again, so that a slip here doesn't change them too.
 pub const max_bytes = 10_000
+const min_width = 5
+const max_width = 11
+const min_rows = 5
+const max_rows = 20
 
 // These are short enough to follow the longest name and a line's number in 80 columns.
-pub table Problem | message: Str {
-  too_large       | "the file has more than 10,000 bytes."
+pub table Problem | message: Text {
+  too_large       | "the file has more than {max_bytes.with_commas()} bytes."
   bad_stitch      | "a stitch has to be O, o or a dot."
   bad_spacing     | "a chart's row needs no indent and 3-space gaps."
-  bad_width       | "a row needs 5 to 11 stitches."
+  bad_width       | "a row needs {min_width} to {max_width} stitches."
   uneven          | "this row isn't as wide as the first."
-  too_tall        | "a lace has at most 20 rows."
+  too_tall        | "a lace has at most {max_rows} rows."
   bad_thread      | `a thread is out of place, or isn't | / \ or X.`
   no_thread       | "a stitch below this line has no thread."
   no_row_below    | "these threads have no row below them."
   bad_pins        | "write pins 0 to 99 straight after the last row."
-  too_short       | "a lace needs at least 5 rows."
+  too_short       | "a lace needs at least {min_rows} rows."
   no_hole         | "a lace needs at least one hole."
 }
 
@@ -62,19 +67,19 @@ spec fn shows_the_puzzle(lines: [List<u8>], puzzle: Puzzle) -> Bool {
 }
 
 // A file has room for this lace.
-pub spec fn is_in_limits(width: Width, holes: [Bool]) -> Bool {
+spec fn lace_fits_a_file(width: Width, holes: [Bool]) -> Bool {
   5 <= width <= 11 and 5 <= holes.size / width <= 20 and holes.has(true)
 }
 
-pub spec fn fits_a_file(puzzle: Puzzle) -> Bool {
-  is_in_limits(puzzle.chart.width, puzzle.target) and is_fully_threaded(puzzle.chart)
+pub spec fn puzzle_fits_a_file(puzzle: Puzzle) -> Bool {
+  lace_fits_a_file(puzzle.chart.width, puzzle.target) and is_fully_threaded(puzzle.chart)
 }
 
 // Whatever chart the lace is played on, it can be saved.
-pub spec fn is_sound(contents: Contents) -> Bool {
+pub spec fn contents_fit_a_file(contents: Contents) -> Bool {
   match contents {
-    :drawing(lace, _) => is_in_limits(lace.width, lace.holes)
-    :own_chart(puzzle) => fits_a_file(puzzle)
+    :drawing(lace, _) => lace_fits_a_file(lace.width, lace.holes)
+    :own_chart(puzzle) => puzzle_fits_a_file(puzzle)
   }
 }
 
@@ -105,7 +110,7 @@ pub fn decode(bytes: [u8]) -> Contents {
   spec drawn = layout_of(bytes).lines
   claim never panics
   claim terminates
-  claim if succeeds { is_drawn_in(result, bytes) and is_sound(result) }
+  claim if succeeds { is_drawn_in(result, bytes) and contents_fit_a_file(result) }
   claim if fails fault { is_true_of(drawn, fault) }
   claim if bytes.size <= 10_000 and has_own_chart(drawn) and is_a_chart(drawn) { succeeds }
 
@@ -196,7 +201,7 @@ fn has_own_chart(lines: [List<u8>]) -> Bool {
 
 fn read_drawing(lines: [List<u8>]) -> Lace {
   claim if succeeds {
-    shows_the_lace(lines, result) and is_in_limits(result.width, result.holes)
+    shows_the_lace(lines, result) and lace_fits_a_file(result.width, result.holes)
   }
 
   claim if fails fault { is_true_of(lines, fault) }
@@ -218,9 +223,9 @@ fn row_problem(rows: [List<u8>], row: Size) -> Problem? {
   claim if are_rows(rows, row) { (result is none) == are_rows(rows, row + 1) }
 
   if not rows[row].all(symbol => symbol is 'O' | 'o' | '.') { return :bad_stitch }
-  if row == 0 and not (5 <= rows[0].size <= 11) { return :bad_width }
+  if row == 0 and not (min_width <= rows[0].size <= max_width) { return :bad_width }
   if rows[row].size != rows[0].size { return :uneven }
-  if row >= 20 { :too_tall } else { none }
+  if row >= max_rows { :too_tall } else { none }
 }
 
 // There are up to 20 equal rows of 5 to 11 stitches before `end`.
@@ -243,14 +248,14 @@ fn lace_of(rows: [List<u8>]) -> Lace {
   proved require are_rows(rows, rows.size)
   claim never panics
   claim if succeeds { has_the_holes(rows, result.width, result.holes) }
-  claim if succeeds { is_in_limits(result.width, result.holes) }
+  claim if succeeds { lace_fits_a_file(result.width, result.holes) }
   claim if rows.size >= 5 and any at in 0..rows.size * rows[0].size {
     rows[at / rows[0].size][at % rows[0].size] != '.'
   } {
     succeeds
   }
 
-  if rows.size < 5 { fail Fault { problem: :too_short } }
+  if rows.size < min_rows { fail Fault { problem: :too_short } }
   width = rows[0].size
   holes = List.filled_by(rows.size * width, at => rows[at / width][at % width] != '.')
   if not holes.has(true) { fail Fault { problem: :no_hole } }
@@ -278,7 +283,7 @@ spec fn is_a_chart(lines: [List<u8>]) -> Bool {
 
 fn read_chart(lines: [List<u8>]) -> Puzzle {
   claim if succeeds { shows_the_puzzle(lines, result) }
-  claim if succeeds { fits_a_file(result) }
+  claim if succeeds { puzzle_fits_a_file(result) }
   claim if is_a_chart(lines) { succeeds }
   claim if fails fault { is_true_of(lines, fault) }
 

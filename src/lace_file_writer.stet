@@ -45,7 +45,7 @@ spec fn is_pins_line(line: [u8], pins: Int) -> Bool {
 
 // Writes the chart, the target and any chosen number of pins, as a file with its own chart.
 pub fn encode(puzzle: Puzzle) -> List<u8> {
-  proved require fits_a_file(puzzle)
+  proved require puzzle_fits_a_file(puzzle)
   claim never panics
   claim terminates
   claim result.size <= 10_000
@@ -142,7 +142,7 @@ proof fn threads_are_true(chart: Chart, row: Size, column: Size) {
 
 // A saved puzzle loads back with the same chart, target, pins and snags allowed.
 pub fn loads_back(puzzle: Puzzle) -> Bool {
-  proved require fits_a_file(puzzle)
+  proved require puzzle_fits_a_file(puzzle)
   claim never panics
   claim succeeds and result
 
@@ -167,7 +167,7 @@ pub fn loads_back(puzzle: Puzzle) -> Bool {
 }
 
 proof fn its_lines_are_a_chart(puzzle: Puzzle, lines: [List<u8>]) {
-  require fits_a_file(puzzle), lines.size == 2 * puzzle.chart.rows() - 1
+  require puzzle_fits_a_file(puzzle), lines.size == 2 * puzzle.chart.rows() - 1
   require every index, line in lines { is_line_of(puzzle, index, line) }
   claim has_own_chart(lines) and is_a_chart(lines)
 
@@ -178,7 +178,9 @@ proof fn its_lines_are_a_chart(puzzle: Puzzle, lines: [List<u8>]) {
 }
 
 proof fn its_lines_show_each_stitch(puzzle: Puzzle, lines: [List<u8>], at: Size) {
-  require fits_a_file(puzzle), lines.size == 2 * puzzle.chart.rows() - 1, at < puzzle.target.size
+  require puzzle_fits_a_file(puzzle),
+    lines.size == 2 * puzzle.chart.rows() - 1,
+    at < puzzle.target.size
   require every index, line in lines { is_line_of(puzzle, index, line) }
 
   spec row = at / puzzle.chart.width
@@ -189,7 +191,7 @@ proof fn its_lines_show_each_stitch(puzzle: Puzzle, lines: [List<u8>], at: Size)
 }
 
 proof fn its_lines_show_no_other(puzzle: Puzzle, lines: [List<u8>], loaded: Puzzle) {
-  require fits_a_file(puzzle), lines.size == 2 * puzzle.chart.rows() - 1
+  require puzzle_fits_a_file(puzzle), lines.size == 2 * puzzle.chart.rows() - 1
   require every index, line in lines { is_line_of(puzzle, index, line) }
   require shows_the_puzzle(lines, loaded)
   claim loaded.chart == puzzle.chart and loaded.target == puzzle.target

@@ -3,7 +3,7 @@ import ./chart { Chart }
 import ./knit_design { suits }
 import ./knit_drawing { knit_drawing }
 import ./lace { Lace }
-import ./lace_file { Contents, fits_a_file, is_sound }
+import ./lace_file { Contents, contents_fit_a_file, puzzle_fits_a_file }
 import ./patterns { Pattern }
 import ./puzzle { PinCount, Puzzle }
 
@@ -35,15 +35,15 @@ pub spec fn is_from(puzzle: Puzzle, page: Page) -> Bool {
   }
 }
 
-pub spec fn can_be_saved(page: Page) -> Bool {
-  if page is :loaded(_, contents) { is_sound(contents) } else { true }
+pub spec fn page_fits_a_file(page: Page) -> Bool {
+  if page is :loaded(_, contents) { contents_fit_a_file(contents) } else { true }
 }
 
 pub fn Page.puzzle(self, seed: Int) -> Puzzle {
   claim never panics
   claim terminates
   claim is_from(result, self)
-  claim if can_be_saved(self) { fits_a_file(result) }
+  claim if page_fits_a_file(self) { puzzle_fits_a_file(result) }
 
   match self {
     :built_in(pattern) => pattern.puzzle(seed)

@@ -2,7 +2,7 @@
 import ./chart { is_fully_threaded }
 import ./knit_design { Design, knit_design, max_attempts, suits }
 import ./lace { Lace }
-import ./lace_file { fits_a_file }
+import ./lace_file { puzzle_fits_a_file }
 import ./puzzle { Puzzle }
 
 pub table Pattern | pins: Size | snags: Size {
@@ -37,7 +37,7 @@ pub fn Pattern.design(self) -> read Design { designs[Int(self)] }
 pub fn Pattern.puzzle(self, seed: Int, attempts: Size = max_attempts) -> Puzzle {
   claim never panics
   claim terminates
-  claim suits(result, @design()) and fits_a_file(result)
+  claim suits(result, @design()) and puzzle_fits_a_file(result)
   claim result.pins_allowed() == @pins and result.snags_allowed() == @snags
 
   knit_design(@design(), seed, attempts) else spares[Int(self)].puzzle

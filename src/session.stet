@@ -6,7 +6,7 @@ import ./folder
 import ./game { Game, Move, is_allowed, is_made }
 import ./guide { help }
 import ./hint { advice }
-import ./lace_file { Contents, fits_a_file, is_sound }
+import ./lace_file { Contents, contents_fit_a_file, puzzle_fits_a_file }
 import ./page { Name, Page, is_from, is_stuck_on }
 import ./picture {
   compact, game_looks, lace_looks, on_a_sweater, side_by_side, titled, with_threads,
@@ -23,7 +23,7 @@ pub type Session {
 }
   // The game's target is the lace of the pattern that it's named for.
   claim @place < @book.pages.size and is_from(@game.puzzle, @book.pages[@place])
-  claim fits_a_file(@game.puzzle)
+  claim puzzle_fits_a_file(@game.puzzle)
   // A pattern is only marked as made while its lace is matched exactly, and it then stays marked
   // until it's loaded again.
   claim every method {
@@ -155,7 +155,7 @@ fn Session.reknit(edit self) -> Text {
 
 // Adds a lace to the book, or replaces the one that has its name, and starts it.
 fn Session.add(edit self, name: Name, contents: Contents) -> Text {
-  proved require is_sound(contents)
+  proved require contents_fit_a_file(contents)
   claim terminates
   claim is_loaded(name, contents, old self, self)
 
