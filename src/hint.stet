@@ -108,25 +108,36 @@ spec fn is_true_advice(game: Game, hint: Hint, words: Str) -> Bool {
   chart = game.puzzle.chart
   target = game.puzzle.target
   match hint {
-    :undo(at) => words == "Something has gone wrong at {chart.name(at)}. Try: undo"
-      and has_gone_wrong(game, at)
-    :unpin_a_hole(at) => words
-        == "The target has a hole at {chart.name(at)}. Try: unpin {chart.name(at)}"
-      and game.marks.pins.has(at)
-      and target.get(at) == true
-    :unpin_to_reuse(at) => words
-        == "One of your pins is needed somewhere else. Try: unpin {chart.name(at)}"
-      and game.marks.pins.has(at)
-      and target.get(at) == false
-      and not has_lost_its_hold(chart, target, at)
-      and is_short_of_pins(game)
-    :pin(at) => words
-        == "Every stitch that holds {chart.name(at)} will be a hole. Try: pin {chart.name(at)}"
-      and target.get(at) == false
-      and has_lost_its_hold(chart, target, at)
-    :snag(at) => words == "No run will open {chart.name(at)} for you. Try: snag {chart.name(at)}"
-      and target.get(at) == true
-      and not has_lost_its_hold(chart, target, at)
+    :undo(at) => {
+      name = chart.name(at)
+      words == "Something has gone wrong at {name}. Try: undo" and has_gone_wrong(game, at)
+    }
+    :unpin_a_hole(at) => {
+      name = chart.name(at)
+      words == "The target has a hole at {name}. Try: unpin {name}"
+        and game.marks.pins.has(at)
+        and target.get(at) == true
+    }
+    :unpin_to_reuse(at) => {
+      name = chart.name(at)
+      words == "One of your pins is needed somewhere else. Try: unpin {name}"
+        and game.marks.pins.has(at)
+        and target.get(at) == false
+        and not has_lost_its_hold(chart, target, at)
+        and is_short_of_pins(game)
+    }
+    :pin(at) => {
+      name = chart.name(at)
+      words == "Every stitch that holds {name} will be a hole. Try: pin {name}"
+        and target.get(at) == false
+        and has_lost_its_hold(chart, target, at)
+    }
+    :snag(at) => {
+      name = chart.name(at)
+      words == "No run will open {name} for you. Try: snag {name}"
+        and target.get(at) == true
+        and not has_lost_its_hold(chart, target, at)
+    }
     :already_won => game.is_won()
   }
 }

@@ -78,7 +78,7 @@ fn read_pins(line: [u8]) -> PinCount? {
   PinCount.of(try line[5..].parse_digits(10))
 }
 
-// Rows, which both forms have
+// A drawing, and the checks that a chart's rows get too
 
 fn read_drawing(lines: [List<u8>]) -> Lace {
   claim if succeeds {
