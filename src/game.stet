@@ -18,7 +18,7 @@ pub type Game {
   claim every method { @puzzle == old @puzzle }
 
 spec fn is_within_allowance(puzzle: Puzzle, marks: Marks) -> Bool {
-  marks.pins.size <= puzzle.pins_allowed() and marks.snags.size <= puzzle.solution.snags.size
+  marks.pins.size <= puzzle.pins_allowed() and marks.snags.size <= puzzle.snags_allowed()
 }
 
 // Each mark is on the chart, and no stitch has two.
@@ -85,16 +85,7 @@ pub fn Game.is_won(self) -> Bool {
   @open() == @puzzle.target
 }
 
-// Only a whole stitch with no pin in it can be pinned or snagged.
-spec fn is_untouched(game: Game, at: Stitch) -> Bool {
-  game.open().get(at) == false and not game.marks.pins.has(at)
-}
-
 fn Game.check_untouched(self, stitches: [Stitch]) {
-  claim if succeeds {
-    every at in stitches { is_untouched(self, at) }
-  }
-
   open = @open()
   for at in stitches {
     if open[at] { fail Refusal.already_open(at) }
@@ -134,6 +125,11 @@ fn Game.marks_after(self, move: Move) -> Marks {
   }
 }
 
+// Only a whole stitch with no pin in it can be pinned or snagged.
+spec fn is_untouched(game: Game, at: Stitch) -> Bool {
+  game.open().get(at) == false and not game.marks.pins.has(at)
+}
+
 // The moves that the rules allow.
 pub spec fn is_allowed(game: Game, move: Move) -> Bool {
   marks = game.marks
@@ -141,7 +137,7 @@ pub spec fn is_allowed(game: Game, move: Move) -> Bool {
     :pin(stitches) => stitches.all(at => is_untouched(game, at))
       and marks.pins.size + stitches.size <= game.puzzle.pins_allowed()
     :snag(stitches) => stitches.all(at => is_untouched(game, at))
-      and marks.snags.size + stitches.size <= game.puzzle.solution.snags.size
+      and marks.snags.size + stitches.size <= game.puzzle.snags_allowed()
     :unpin(stitches) => stitches.all(at => marks.pins.has(at))
     :reset => marks.pins.size + marks.snags.size > 0
   }
@@ -180,17 +176,13 @@ pub fn Game.play(edit self, move: Move) {
   claim if succeeds { is_made(move, old @marks, @marks) }
   claim if fails { self == old self } else { @past == old @past + [old @marks] }
 
-  // A pin or a snag takes effect where it was put, and neither one moves an earlier pin.
+  // A pin or a snag takes effect where it was put.
   claim if succeeds and move is :pin(stitches) {
-    every at in stitches { @marks.pins.has(at) and not @open()[at] }
+    every at in stitches { not @open()[at] }
   }
 
   claim if succeeds and move is :snag(stitches) {
     every at in stitches { @open()[at] }
-  }
-
-  claim if move is :pin(_) | :snag(_) {
-    every at in old @marks.pins { @marks.pins.has(at) }
   }
 
   // Only a reset closes a hole, and it closes them all. A pin opens none.

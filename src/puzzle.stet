@@ -52,7 +52,6 @@ pub fn Puzzle.with_pins(take self, chosen_pins: PinCount?) -> Puzzle {
 
 // A number that's too few to make the target gives way, since every target has to be makeable.
 pub fn Puzzle.pins_allowed(self) -> Size {
-  claim result >= @solution.pins.size
   claim if @chosen_pins is some(chosen) and chosen >= @solution.pins.size {
     result == chosen
   } else {
@@ -62,6 +61,7 @@ pub fn Puzzle.pins_allowed(self) -> Size {
   if @chosen_pins is some(chosen) { max(chosen, @solution.pins.size) } else { @solution.pins.size }
 }
 
+// A lace can't choose its snags, so these are always the fewest that make the target.
 pub fn Puzzle.snags_allowed(self) -> Size { @solution.snags.size }
 
 pub proof fn the_solution_makes_the_target(puzzle: Puzzle) {

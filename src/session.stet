@@ -116,10 +116,10 @@ pub fn Session.board(self) -> Text {
 }
 
 fn Session.status(self) -> Text {
-  spec solution = @game.puzzle.solution
-  spec allowed = @game.puzzle.pins_allowed()
-  spec pin_count = "{allowed - @game.marks.pins.size} of {allowed}"
-  spec snag_count = "{solution.snags.size - @game.marks.snags.size} of {solution.snags.size}"
+  spec pin_limit = @game.puzzle.pins_allowed()
+  spec snag_limit = @game.puzzle.snags_allowed()
+  spec pin_count = "{pin_limit - @game.marks.pins.size} of {pin_limit}"
+  spec snag_count = "{snag_limit - @game.marks.snags.size} of {snag_limit}"
 
   // A win is announced exactly when the holes match the target.
   claim if @game.is_won() {
