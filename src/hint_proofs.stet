@@ -58,7 +58,13 @@ fn follow_a_hint(edit game: Game) {
   proof staying_on_course_wins(game)
   match hint_for(game) {
     :undo(_) => game.undo()
-    :unpin_a_hole(at) | :unpin_to_reuse(at) => game.play(:unpin([at]))
+    :unpin_a_hole(at) | :unpin_to_reuse(at) => {
+      spec placed = game.marks.pins
+      game.play(:unpin([at]))
+
+      // That leaves one pin fewer, which is slow to prove without this step.
+      proof pigeonhole(game.marks.pins + [at], pin => pin, placed)
+    }
     :pin(at) => game.play(:pin([at]))
     :snag(at) => {
       proof pigeonhole(game.marks.snags + [at], snag => snag, game.puzzle.solution.snags)
