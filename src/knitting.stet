@@ -46,8 +46,9 @@ pub data Join { before: Slant, is_upright: Bool, after: Slant }
 // The threads that come down to the stitch below. Returns none if there aren't any, or if the join
 // isn't tidy.
 pub fn Join.threads(self) -> Threads? {
+  if not @is_tidy() { return none }
   threads = Threads { left: @before.leans_right, upright: @is_upright, right: @after.leans_left }
-  if threads != Threads {} and @is_tidy() { threads } else { none }
+  if threads == Threads {} { none } else { threads }
 }
 
 // The stitch above holds something, and no crossing is crowded by an upright thread.
