@@ -20,6 +20,7 @@
 ## Other rules
 ### Moves and hints
 - The top row hangs from the needle, which never lets go, so only a snag drops a stitch there.
+- An unpin needs a pin in each of its stitches, and a reset needs something to take back.
 - A run starts as soon as its snag is made, so a pin has to be there first. Pulling out a pin lets
   go the run that it held, so one pin can't do the work of two.
 - A command that names several stitches is one move: it's made, refused or undone as a whole. A
@@ -28,7 +29,7 @@
   in progress.
 - Hints cost nothing. `hint` names a wrong snag first, and then the earliest pin in one of the
   holes. It passes over spare pins while the pins left cover those still to be placed, and otherwise
-  names the earliest.
+  names the earliest. One that says to unpin a hole gives the reason `The target has a hole at a3.`
 
 ### The book and its charts
 - Every pattern is open from the start. Those that were made are marked until the program ends, or
@@ -41,9 +42,17 @@
 - No drawing is refused as too hard. Its chart splits, merges and crosses, and lets the run do the
   work: of the charts that the knitter can lay, it takes a pin if any does, and then the fewest
   snags.
-- `play` and `next` start a loaded lace as it was read.
+- `play` and `next` start a loaded lace as it was read. Loading its name again reads the file
+  afresh, and keeps its number in the book.
 
 ### Files
+- A name may be typed in either case. In lower case, it stands for NAME.lace.
+- A file has its own chart if its second line has `|`, `/`, `\` or `X`.
+- Spaces and carriage returns that end a line are ignored, and so are blank lines at the end. So is
+  one UTF-8 byte order mark at the very start, which counts toward the size. `save` writes none.
+- A `pins` line is the word in either case, one space, and one or two digits. It holds on every
+  chart of its lace. Any other line that starts with `pin`, after any spaces, is refused with how to
+  write this one.
 - A number of pins that's too low for the chart gives way, with no notice. `Pins left` and
   `patterns` show the number allowed. `save` writes the line's own, with no leading zero, and writes
   no `pins` line for a lace that has none.
@@ -63,7 +72,7 @@
   goes on.
 - The command line tries PATTERN as `play` would, and then as `load` would, whose refusal it gives.
 - The game ends with 0 at `quit` or at the end of the input, won or not. A wrong argument, a PATTERN
-  that's refused, or input that can't be read, ends it with 2. Output that can't be written ends it
-  with 101, or quietly with 141 if that's a closed pipe.
+  that's refused, or input that can't be read, ends it with 2, and is explained on standard error.
+  Output that can't be written ends it with 101, or quietly with 141 if that's a closed pipe.
 - A reply takes under a second, even for the largest lace.
 - It prints whole lines, with no prompt. They fit in 80 columns, unless one quotes a long mistake.
