@@ -33,6 +33,8 @@ proof fn staying_on_course_wins(game: Game) {
   if is_on_course(game) {
     the_solution_makes_the_target(puzzle)
     holes_stay_open(puzzle.chart, game.marks, puzzle.solution)
+
+    // With every mark made, the solution's holes are all open too.
     if has_every_mark(game) { holes_stay_open(puzzle.chart, puzzle.solution, game.marks) }
   }
 }

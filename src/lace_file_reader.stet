@@ -148,9 +148,13 @@ fn read_chart(lines: [List<u8>]) -> Puzzle {
 
   rows = List.filled_by((lines.size + 1) / 2, row => stitches_in(lines[2 * row]))
   for index in 0..lines.size {
-    // The rows and the lines of threads that have been read so far are all good.
+    // The rows that have been read so far are all good.
     invariant are_rows(rows, (index + 1) / 2)
+
+    // So are the lines of threads.
     invariant every done in 0..index { done % 2 == 0 or are_threads(lines[done], rows[0].size) }
+
+    // And each of those has a row below it.
     invariant index == 0 or index % 2 == 1 or index < lines.size
 
     if is_about_pins(lines, index) { fail fault_at(index, :bad_pins) }
