@@ -122,9 +122,9 @@ back the game exactly as it was.
 
 **Hints work.** The reason that each one gives is true, and following them wins from any position.
 
-**Each picture is true.** A chart shows every thread and no other, and each row of a run tells what
-happened to just the stitches that the run reached. The counts of right, missing and extra holes are
-correct, and so are those of the pins and snags that you have left.
+**Charts and runs are true.** A chart shows every thread and no other, and each row of a run tells
+what happened to just the stitches that the run reached. The counts of right, missing and extra
+holes are correct, and so are those of the pins and snags that you have left.
 
 **Files are faithful.** A lace that loads has just the holes, threads and number of pins that its
 file gives. If the game says `Saved`, it has written a text that loads back as the same puzzle. A
@@ -152,5 +152,5 @@ they should, that just one of several games can save under a name, and that a fa
 part of a file on a disk with hard links. One of these tests is skipped where strace can't run.
 
 **Words and layout.** Reading a command, the arguments and the book's drawings is only tested. So
-are the exit codes, the speed, the wording of runs, refusals and lists, and how pictures are put
-together into a reply of at most 80 columns.
+are the exit codes, the speed, the wording of runs, refusals and lists, the picture of the finished
+sweater, and how pictures are put together into a reply of at most 80 columns.
